@@ -1,0 +1,14 @@
+// What the office knows about one grain at one shop. The checks work on these.
+import time { Date }
+import ./grams { Grams }
+
+// A dated weight, and the row of its file, as a spreadsheet numbers it.
+pub data Entry { date: Date, grams: Grams, row: Size }
+
+pub data Register {
+  shop: Text,
+  grain: Text,
+  count: Entry? = none,          // The stock at the start of its day, before any delivery or issue.
+  deliveries: List<Entry> = [],  // In order of date.
+  returns: List<Entry> = [],     // In order of date, with at most one a day.
+}

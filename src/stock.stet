@@ -1,0 +1,79 @@
+// Carries stock forward from a count, and finds the days on which a shop issued more than it had.
+import time { Date, YearMonth }
+import ./grams { Total }
+import ./register { Entry, Register }
+
+// The weight of the entries from one day through another.
+spec fn weight(entries: [Entry], first: Date, last: Date) -> Int {
+  entries.sum(entry => if first <= entry.date <= last { entry.grams } else { 0 })
+}
+
+// All that a shop can have had to issue by the end of a day.
+spec fn received(register: Register, count: Entry, day: Date) -> Int {
+  count.grams + weight(register.deliveries, count.date, day)
+}
+
+pub fn total(entries: [Entry], first: Date, last: Date) -> Total {
+  claim result == weight(entries, first, last)
+
+  var sum: Total = 0
+  for at, entry in entries {
+    invariant sum == weight(entries[..at], first, last)
+
+    if first <= entry.date <= last { sum += entry.grams }
+  }
+
+  sum
+}
+
+// The stock at the end of a day. It's negative if more was issued than received, and is never
+// reset to zero, so a shortfall is carried forward like any other balance.
+pub fn closing(register: Register, count: Entry, day: Date) -> Total {
+  claim result == received(register, count, day) - weight(register.returns, count.date, day)
+
+  count.grams
+    + total(register.deliveries, count.date, day)
+    - total(register.returns, count.date, day)
+}
+
+// The month's returns that issue grain which the shop didn't have. A day's deliveries are taken
+// to come before its issues.
+pub fn short_days(register: Register, count: Entry, month: YearMonth) -> List<Entry> {
+  claim every day in result { register.returns.has(day) }
+  claim every day in register.returns {
+    result.has(day)
+      == (day.date.year_month() == month
+        and day.date >= count.date
+        and day.grams > 0
+        and weight(register.returns, count.date, day.date) > received(register, count, day.date))
+  }
+
+  register.returns.filter(day => {
+    day.date.year_month() == month
+      and day.date >= count.date
+      and day.grams > 0
+      and closing(register, count, day.date) < 0
+  })
+}
+
+// From any day to any later one, stock changes by just what came in and went out in between.
+pub proof fn no_gram_is_lost(register: Register, count: Entry, day: Date, later: Date) {
+  require count.date <= day <= later
+  claim closing(register, count, later)
+    == closing(register, count, day)
+      + register.deliveries.sum(entry => if day < entry.date <= later { entry.grams } else { 0 })
+      - register.returns.sum(entry => if day < entry.date <= later { entry.grams } else { 0 })
+}
+
+// Entering a delivery that was missing never gives a shop a new short day.
+pub proof fn a_delivery_never_hurts(
+  before: Register,
+  after: Register,
+  delivery: Entry,
+  count: Entry,
+  month: YearMonth,
+) {
+  require after.returns == before.returns
+  require is_permutation(after.deliveries, before.deliveries + [delivery])
+  claim every day in short_days(after, count, month) { short_days(before, count, month).has(day) }
+}

@@ -1,0 +1,50 @@
+import ./helpers { date, entry, march }
+
+fn rice(deliveries: [Entry], returns: [Entry]) -> Register {
+  Register { shop: "A", grain: "rice", deliveries, returns }
+}
+
+test "issuing all the stock is possible, and one gram more isn't" {
+  count = entry("2026-03-01", 1000)
+  returns = [entry("2026-03-02", 1000), entry("2026-03-03", 1)]
+  expect short_days(rice([], returns), count, march) == [returns[1]]
+}
+
+test "a delivery covers its own day, but not the day before" {
+  returns = [entry("2026-03-02", 500), entry("2026-03-03", 500)]
+  register = rice([entry("2026-03-03", 1000)], returns)
+  expect short_days(register, entry("2026-03-01", 0), march) == [returns[0]]
+}
+
+test "a shortfall is carried into the next month, and a day with no issue isn't short" {
+  returns = [entry("2026-02-27", 700), entry("2026-03-01", 0), entry("2026-03-03", 400)]
+  register = rice([entry("2026-03-02", 1000)], returns)
+  count = entry("2026-02-01", 0)
+  expect short_days(register, count, march) == [returns[2]]
+  expect closing(register, count, date("2026-03-03")) == -100
+}
+
+test "what came before the count is already in it" {
+  register = rice([entry("2026-03-01", 9000)], [entry("2026-03-02", 70), entry("2026-03-03", 40)])
+  expect closing(register, entry("2026-03-03", 100), date("2026-03-03")) == 60
+}
+
+test "the largest weights add up" {
+  most = entry("2026-03-02", Int.max_value())
+  expect closing(rice([most, most], []), most, most.date) == i128(Int.max_value()) * 3
+}
+
+test "agrees with a ledger that's kept day by day" (opening: u8, days: List<(u8, u8)>) {
+  count = entry("2026-02-26", opening)
+  var register = rice([], []), balance = Int(opening), expected = List<Entry>()
+  for at, (delivered, issued) in days {
+    day = count.date.plus_days(at) else panic("too many days")
+    issue = Entry { date: day, grams: issued, row: at }
+    register.deliveries.push(Entry { ..issue, grams: delivered })
+    register.returns.push(issue)
+    balance += Int(delivered) - Int(issued)
+    if day.year == 2026 and day.month == 3 and issued > 0 and balance < 0 { expected.push(issue) }
+  }
+
+  expect short_days(register, count, march) == expected
+}
