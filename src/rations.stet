@@ -1,0 +1,80 @@
+// Decides which figures the standard entitlements explain.
+import ./grams { Grams }
+
+pub type Ration = Int where it > 0  // In grams.
+pub type Batch = Int where it > 0   // How many rations make a round number of them.
+
+// The largest weight that divides every ration, or 0 if there are none.
+fn common_step(rations: [Ration]) -> Grams {
+  claim (result == 0) == rations.is_empty()
+  claim every ration in rations { ration % result == 0 }
+
+  var step: Grams = 0
+  for at, ration in rations {
+    invariant (step == 0) == (at == 0)
+    invariant every earlier in rations[..at] { earlier % step == 0 }
+
+    next = step.gcd(ration)
+    prove every earlier in rations[..at] { earlier % next == 0 } by {
+      divisor_of_a_divisor(earlier, step, next)
+    }
+
+    step = next
+  }
+
+  step
+}
+
+// Whether these rations, handed out in whole batches and in any mix, can come to this weight.
+// It errs on the shop's side: with rations of 20 and 35 kg it accepts 5 kg, which no mix gives.
+pub fn explain(rations: [Ration], batch: Batch, grams: Grams) -> Bool {
+  // A single ration explains its multiples and nothing else.
+  claim if rations.size == 1 {
+    result == (grams % rations[0] == 0 and grams / rations[0] % batch == 0)
+  }
+
+  step = common_step(rations)
+  step > 0 and grams % step == 0 and grams / step % batch == 0
+}
+
+pub data Handout { ration: Ration, batches: Size }
+
+pub proof fn every_mix_is_explained(rations: [Ration], batch: Batch, mix: [Handout], grams: Grams) {
+  require rations.size > 0, every handout in mix { rations.has(handout.ration) }
+  require grams == mix.sum(handout => handout.ration * handout.batches) * batch
+  claim explain(rations, batch, grams)
+
+  spec step = common_step(rations)
+  spec steps = mix.sum(handout => handout.ration / step * handout.batches)
+  mix_in_steps(mix, step)
+  division_is_unique(grams, step, steps * batch, 0)
+  division_is_unique(steps * batch, batch, steps, 0)
+}
+
+proof fn mix_in_steps(mix: [Handout], step: Int) {
+  require step > 0, every handout in mix { handout.ration % step == 0 }
+  claim mix.sum(handout => handout.ration * handout.batches)
+    == mix.sum(handout => handout.ration / step * handout.batches) * step
+
+  if mix.size > 0 { mix_in_steps(mix[..mix.size - 1], step) }
+}
+
+proof fn divisor_of_a_divisor(number: Int, divisor: Int, smaller: Int) {
+  require number > 0, divisor > 0, smaller > 0, number % divisor == 0, divisor % smaller == 0
+  claim number % smaller == 0
+
+  division_is_unique(number, smaller, number / divisor * (divisor / smaller), 0)
+}
+
+test "a round number of rations is explained, and a gram more isn't" {
+  expect explain([35_000], 5, 350_000)
+  expect not explain([35_000], 5, each(350_001, 420_000, 100_000))
+  expect explain([35_000], 1, 420_000)
+}
+
+test "rations can be mixed" {
+  expect explain([35_000, 20_000], 5, 275_000)
+  expect not explain([35_000, 20_000], 1, 276_000)
+}
+
+test "with no rations, nothing is explained" { expect not explain([], 1, 350_000) }
