@@ -9,6 +9,7 @@ pub data Entry { date: Date, grams: Grams, row: Size }
 
 pub data Register {
   shop: Text,
+  group: Text = "",  // Shops are compared only within a group.
   grain: Text,
   calendar: Calendar = Calendar {},
   rations: List<Ration> = [],  // Every standard entitlement to this grain.
