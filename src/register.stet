@@ -1,5 +1,5 @@
 // What the office knows about one grain at one shop. The checks work on these.
-import time { Date }
+import time { Date, YearMonth }
 import ./calendar { Calendar }
 import ./grams { Grams }
 import ./rations { Ration }
@@ -17,4 +17,8 @@ pub data Register {
   count: Entry? = none,  // The stock at the start of its day, before any delivery or issue.
   deliveries: List<Entry> = [],  // In order of date.
   returns: List<Entry> = [],  // In order of date, with at most one a day.
+}
+
+pub fn Register.returns_in(self, month: YearMonth) -> List<Entry> {
+  @returns.filter(day => day.date.year_month() == month)
 }

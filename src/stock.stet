@@ -77,3 +77,21 @@ pub proof fn a_delivery_never_hurts(
   require is_permutation(after.deliveries, before.deliveries + [delivery])
   claim every day in short_days(after, count, month) { short_days(before, count, month).has(day) }
 }
+
+pub const late_entry_days = 7
+
+// The deliveries that would cover every short day if each had arrived up to a week before its
+// recorded date. It's empty if even that wouldn't be enough.
+pub fn late_deliveries(register: Register, count: Entry, short: [Entry]) -> List<Entry> {
+  is_covered = short.all(day => {
+    soon = register.deliveries.filter(delivery => is_soon_after(delivery, day))
+    closing(register, count, day.date) + soon.sum(delivery => Total(delivery.grams)) >= 0
+  })
+
+  if not is_covered { return [] }
+  register.deliveries.filter(delivery => short.any(day => is_soon_after(delivery, day)))
+}
+
+fn is_soon_after(delivery: Entry, day: Entry) -> Bool {
+  1 <= time.days_between(day.date, delivery.date) <= late_entry_days
+}

@@ -48,3 +48,12 @@ test "agrees with a ledger that's kept day by day" (opening: u8, days: List<(u8,
 
   expect short_days(register, count, march) == expected
 }
+
+test "a delivery may have been entered late if it's soon enough and large enough" {
+  count = entry("2026-03-01", 0)
+  short = [entry("2026-03-02", 500), entry("2026-03-03", 500)]
+  in_time = entry("2026-03-09", 1000)
+  expect late_deliveries(rice([in_time, entry("2026-04-01", 9)], short), count, short) == [in_time]
+  expect late_deliveries(rice([entry("2026-03-10", 1000)], short), count, short).is_empty()
+  expect late_deliveries(rice([entry("2026-03-09", 999)], short), count, short).is_empty()
+}

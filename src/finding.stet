@@ -1,0 +1,39 @@
+// A reason for a second look, in the words of the report.
+import ./register { Entry }
+import ./sheet { Sheet }
+
+pub table Kind    | label: Str {
+  shortfall       | "issues exceed stock"
+  brief_shortfall | "issues ahead of a delivery"
+}
+
+pub data Finding {
+  shop: Text,
+  grain: Text,
+  kind: Kind,
+  summary: Text,
+  cells: List<List<Text>>,   // A table of the evidence, with its headings first.
+  explanations: List<Text>,  // Innocent ones, for the office to check.
+}
+
+// As many as a month can have, so that a month's rows are always listed in full.
+const most_ranges = 31
+
+// Names the rows of these entries, as in "returns.csv rows 2-4, 9".
+pub fn cite(sheet: Sheet, entries: [Entry]) -> Text {
+  require not entries.is_empty()
+
+  rows = entries.map(entry => entry.row).sorted()
+  var ranges = List<Text>(), start = 0
+  for at, row in rows {
+    if rows.get(at + 1) == row + 1 { continue }
+    ranges.push(if at == start { "{row}" } else { "{rows[start]}-{row}" })
+    start = at + 1
+  }
+
+  if ranges.size > most_ranges {
+    return "its {rows.size} rows of {sheet.file} between {rows[0]} and {rows[rows.size - 1]}"
+  }
+
+  "{sheet.file} {if rows.size == 1 { "row" } else { "rows" }} {ranges.join(", ")}"
+}

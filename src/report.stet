@@ -1,0 +1,37 @@
+// Lays a review out as plain text, for a terminal or a printer.
+import unicode
+import unicode/wrapping
+import ./finding { Finding }
+import ./review { Review }
+
+const page_width = 96
+
+pub fn text(review: Review) -> Text {
+  var out = "Ration returns for {review.month}\n"
+  for finding in review.findings { out.add("\n{finding_text(finding)}") }
+  out
+}
+
+fn finding_text(finding: Finding) -> Text {
+  var out = "  {finding.shop}, {finding.grain}: {finding.kind.label}\n"
+  out.add(paragraph("    ", finding.summary))
+  out.add("\n{columns("      ", finding.cells)}\n")
+  out.add("    Innocent explanations to check:\n")
+  for explanation in finding.explanations { out.add(paragraph("    - ", explanation)) }
+  out
+}
+
+// Wraps the text. The first line begins with `lead`, and the rest are indented as far.
+fn paragraph(lead: Str, words: Str) -> Text {
+  lines = wrapping.at_spaces(words, F64(page_width - lead.size), word => F64(word.char_count()))
+  "{lead}{lines.join("\n" + " ".repeat(lead.size))}\n"
+}
+
+// Lines a table up. Weights are aligned right, and are known by their headings.
+fn columns(indent: Str, cells: [List<Text>]) -> Text {
+  alignments = cells[0].map(heading => {
+    if heading.ends_with("kg") { unicode.Align.right } else { unicode.Align.left }
+  })
+
+  unicode.format_table(cells, alignments).lines().map(line => "{indent}{line}\n").join("")
+}

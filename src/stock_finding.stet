@@ -1,0 +1,91 @@
+// Puts a shop's short days into words, with the arithmetic behind them.
+import time { Date }
+import ./finding { Finding, cite }
+import ./grams { kg }
+import ./register { Entry, Register }
+import ./sheet { Sheet }
+import ./stock
+
+pub fn describe(register: Register, count: Entry, short: [Entry]) -> Finding {
+  require not short.is_empty()
+
+  first = short[0].date
+  last = short[short.size - 1].date
+  lowest = short.map(day => stock.closing(register, count, day.date)).min()
+    else panic("there's a short day")
+  late = stock.late_deliveries(register, count, short)
+  summary = [
+    "Issues exceed stock on {short.size.with_noun("day", "days")}, by up to {kg(-lowest)} kg.",
+    brought_forward(register, count, first),
+  ]
+
+  Finding {
+    shop: register.shop,
+    grain: register.grain,
+    kind: if late.is_empty() { :shortfall } else { :brief_shortfall },
+    summary: summary.join(" "),
+    cells: ledger(register, count, first, last),
+    explanations: [
+      if late.is_empty() { missing_delivery(register, last) } else { late_delivery(late) },
+      "Grain lent by another shop may not have been recorded as a delivery.",
+      "The count may be too low, or a return may have been mistyped.",
+    ],
+  }
+}
+
+fn brought_forward(register: Register, count: Entry, day: Date) -> Text {
+  deliveries = register.deliveries.filter(entry => count.date <= entry.date < day)
+  returns = register.returns.filter(entry => count.date <= entry.date < day)
+  delivered = stock.total(deliveries, count.date, day)
+  issued = stock.total(returns, count.date, day)
+  [
+    "The count on {count.date} was {kg(count.grams)} kg{source(:stock, [count])}.",
+    "From then until {day} began, {kg(delivered)} kg came in{source(:deliveries, deliveries)}",
+    "and {kg(issued)} kg went out{source(:returns, returns)},",
+    "leaving {kg(count.grams + delivered - issued)} kg.",
+  ].join(" ")
+}
+
+fn source(sheet: Sheet, entries: [Entry]) -> Text {
+  if entries.is_empty() { "" } else { " ({cite(sheet, entries)})" }
+}
+
+fn ledger(register: Register, count: Entry, first: Date, last: Date) -> List<List<Text>> {
+  var cells: List<List<Text>> = [["Date", "In, kg", "Out, kg", "Stock, kg", "Rows"]]
+  for day in first.through(last) {
+    deliveries = register.deliveries.filter(entry => entry.date == day)
+    returns = register.returns.filter(entry => entry.date == day and entry.grams > 0)
+    var sources = List<Text>()
+    if not deliveries.is_empty() { sources.push(cite(:deliveries, deliveries)) }
+    if not returns.is_empty() { sources.push(cite(:returns, returns)) }
+    if sources.is_empty() { continue }
+
+    cells.push([
+      "{day}",
+      kg(stock.total(deliveries, day, day)),
+      kg(stock.total(returns, day, day)),
+      kg(stock.closing(register, count, day)),
+      sources.join(", "),
+    ])
+  }
+
+  cells
+}
+
+fn late_delivery(deliveries: [Entry]) -> Text {
+  "A delivery may have been entered late. No day would be short if this grain had arrived up to "
+    + "{stock.late_entry_days} days sooner: {deliveries.map(delivery_text).join("; ")}."
+}
+
+fn missing_delivery(register: Register, last: Date) -> Text {
+  next = match register.deliveries.first_where(delivery => delivery.date > last) {
+    some(delivery) => "The next on record is {delivery_text(delivery)}."
+    none => "None is on record after {last}."
+  }
+
+  "A delivery may have been entered late, under another shop or not at all. {next}"
+}
+
+fn delivery_text(delivery: Entry) -> Text {
+  "{kg(delivery.grams)} kg dated {delivery.date}{source(:deliveries, [delivery])}"
+}
