@@ -1,0 +1,45 @@
+import ./calendar { Calendar }
+import ./helpers { march, rice_shop }
+
+// Judges a run in which every one of the shop's returns has a match.
+fn judge_all(register: Register, least_odds: F64 = 1.0) -> Verdict? {
+  run = register.returns.map(day => Pair { own: day, source: day })
+  standard = Standard { month: march, thresholds: Thresholds {}, least_odds }
+  judge(register, register.returns, run, standard)
+}
+
+fn in_march(kilograms: [Int]) -> Register { rice_shop("A", "2026-03-02", kilograms) }
+
+test "five different figures are enough, and four aren't" {
+  expect judge_all(in_march([11, 12, 13, 14, 15]))?.counted.size == 5
+  expect judge_all(in_march([11, 12, 13, 14, 11, 12, 13, 14])) is none
+}
+
+test "round figures and empty days neither count nor add to the odds" {
+  expect judge_all(in_march([11, 12, 13, 14, each(0, 175, 350)])) is none
+  expect judge_all(in_march([11, 350, 12, 0, 13, 700, 14, 15]))?.odds == 3125.0
+}
+
+test "a figure from a closed day doesn't count" {
+  register = Register {
+    ..in_march([11, 12, 13, 14, 15]),
+    calendar: Calendar { weekdays: [1, 2, 3, 4] },
+  }
+
+  expect judge_all(register) is none
+}
+
+test "whole rations that aren't round can show copying" {
+  expect judge_all(in_march([420, 245, 665, 805, 385])) is not none
+}
+
+test "a figure that the shop often reports weighs less" {
+  expect judge_all(in_march([11, 12, 13, 14, 15, 16]), 46_656.0) is not none
+  expect judge_all(in_march([11, 12, 13, 14, 15, 16]), 46_657.0) is none
+  expect judge_all(in_march([11, 12, 13, 14, 15, 15]))?.odds == 11_664.0
+}
+
+test "a run has to reach the month under review" {
+  expect judge_all(rice_shop("A", "2026-02-24", [11, 12, 13, 14, 15])) is none
+  expect judge_all(rice_shop("A", "2026-02-25", [11, 12, 13, 14, 15])) is not none
+}
