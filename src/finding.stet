@@ -4,6 +4,7 @@ import ./sheet { Sheet }
 
 pub table Kind    | label: Str {
   shortfall       | "issues exceed stock"
+  copied          | "copied run"
   brief_shortfall | "issues ahead of a delivery"
 }
 

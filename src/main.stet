@@ -8,12 +8,14 @@ import time { YearMonth }
 import ./district
 import ./report
 import ./review
+import ./thresholds { Thresholds }
 
 // Checks a month of ration shops' returns. FOLDER holds shops.csv, closures.csv, entitlements.csv,
 // stock.csv, deliveries.csv and returns.csv. Exits with 1 if a shop needs a second look.
 data Options {
   folder: cli.File,
   month: YearMonth,  // the month to review, such as 2026-03
+  thresholds: Thresholds,
 }
 
 Options is cli.Cli { folder as "FOLDER", month as "--month YYYY-MM" }
@@ -44,7 +46,7 @@ fn main() -> u8 {
     return complain(bad_input, "returns.csv has no returns for {options.month}")
   }
 
-  outcome = review.run(records, options.month)
+  outcome = review.run(records, options.month, options.thresholds)
   io.write_stdout(report.text(outcome)) catch e {
     return complain(output_lost, "the report is incomplete: {e}")
   }

@@ -1,5 +1,6 @@
 // These tests run the real main on a simulated machine.
 import server/scenarios { CommandResult, run_command, start_command, write_file }
+import ./helpers { rice_shop }
 
 const header = "shop,grain,date,kg\n"
 
@@ -60,6 +61,36 @@ test "a delivery that may have been entered late is named" with scenarios {
       check_march(),
       "next on record is 1,000 kg dated 2026-03-25 (deliveries.csv row 2).",
     )
+  })
+}
+
+// Rows of returns on consecutive days.
+fn rows(shop: Str, first_day: Str, kilograms: [Int]) -> Text {
+  days = rice_shop(shop, first_day, kilograms).returns
+  days.map(day => "{shop},rice,{day.date},{day.grams / 1000}\n").join("")
+}
+
+test "a copied run is shown beside its source, with the days that don't count" with scenarios {
+  with_district(() => {
+    figures = [412, 388, 350, 251, 603, 477, 329, 561, 294, 518, 385, 245]
+    write_file("d/shops.csv", "shop,open_days\nA,Mon-Sat\nB,Mon-Sun\n")
+    write_file("d/stock.csv", header)
+    write_file(
+      "d/returns.csv",
+      header + rows("A", "2026-03-02", figures) + rows("B", "2026-02-02", figures),
+    )
+    result = check_march()
+    expect result.exit_code == 1
+    expect says(result, "12 figures from 2026-03-02 to 2026-03-13 match those of B from 2026-02-02")
+    expect says(result, "2026-03-04 4 350 2026-02-04 16 round, so not counted")
+    expect says(result, "2026-03-08 8 329 2026-02-08 20 closed, so not counted")
+    expect says(result, "typed in under both names")
+
+    // Ten figures count, and two of those are whole rations.
+    expect check_march("--min-run 10").exit_code == 1
+    expect check_march("--min-run 11").exit_code == 0
+    expect check_march("--min-run 9 --round-batch 1").exit_code == 0
+    expect check_march(each("--min-run 2", "--round-batch 0")).exit_code == 2
   })
 }
 

@@ -33,5 +33,8 @@ fn columns(indent: Str, cells: [List<Text>]) -> Text {
     if heading.ends_with("kg") { unicode.Align.right } else { unicode.Align.left }
   })
 
-  unicode.format_table(cells, alignments).lines().map(line => "{indent}{line}\n").join("")
+  unicode.format_table(cells, alignments)
+    .lines()
+    .map(line => "{indent}{line.trim_end()}\n")
+    .join("")
 }

@@ -1,16 +1,26 @@
 // Runs every check on one month of a district's returns.
 import time { YearMonth }
+import ./copies
+import ./copy_finding
 import ./district { District }
 import ./finding { Finding }
 import ./register { Register }
 import ./stock
 import ./stock_finding
+import ./thresholds { Thresholds }
 
 pub data Review { month: YearMonth, findings: List<Finding> = [] }
 
-pub fn run(district: District, month: YearMonth) -> Review {
+pub fn run(district: District, month: YearMonth, thresholds: Thresholds) -> Review {
   var review = Review { month }
-  for register in district.registers { review.check_stock(register) }
+  search = copies.Search.new(district.registers, month, thresholds)
+  for at, register in district.registers {
+    review.check_stock(register)
+    for copied in search.copies_in(at) {
+      review.findings.push(copy_finding.describe(register, copied))
+    }
+  }
+
   review
 }
 

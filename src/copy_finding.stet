@@ -1,0 +1,65 @@
+// Puts a copied run into words, with its figures beside their source.
+import ./copies { Copied }
+import ./finding { Finding }
+import ./grams { kg }
+import ./register { Register }
+
+pub fn describe(register: Register, copied: Copied) -> Finding {
+  first = copied.run[0]
+  last = copied.run[copied.run.size - 1]
+  is_own = copied.source_shop == register.shop
+  whose = if is_own { "the shop's own" } else { "those of {copied.source_shop}" }
+  summary = [
+    "{copied.run.size} figures from {first.own.date} to {last.own.date} match {whose}",
+    "from {first.source.date} to {last.source.date}, to the gram.",
+  ]
+
+  var cells: List<List<Text>> = [["Date", "Row", "Issued, kg", "Same as", "Row"]]
+  for pair in copied.run {
+    note = if copied.verdict.counted.has(pair) {
+      ""
+    } else if register.calendar.is_open(pair.own.date) {
+      "round, so not counted"
+    } else {
+      "closed, so not counted"
+    }
+
+    cells.push([
+      "{pair.own.date}",
+      "{pair.own.row}",
+      kg(pair.own.grams),
+      "{pair.source.date}",
+      "{pair.source.row}",
+      note,
+    ])
+  }
+
+  Finding {
+    shop: register.shop,
+    grain: register.grain,
+    kind: :copied,
+    summary: "{summary.join(" ")} The rows are in returns.csv.",
+    cells,
+    explanations: explanations(copied, is_own),
+  }
+}
+
+fn explanations(copied: Copied, is_own: Bool) -> List<Text> {
+  if is_own {
+    return [
+      "An old sheet may have been sent or typed in again. Compare the shop's paper register.",
+      "The same households may collect on a fixed rota.",
+    ]
+  }
+
+  var texts: List<Text> = [
+    "One shop's sheet may have been typed in under both names. Compare their paper registers.",
+    "One dealer may run both shops, and split a joint total between them.",
+  ]
+
+  if copied.run.any(pair => pair.own.date.year_month() == pair.source.date.year_month()) {
+    texts.push("This shop's figures may be the originals. The dates don't show who copied whom.")
+  }
+
+  texts
+}
