@@ -20,6 +20,7 @@ pub type Search {
   // the empty days lets a run be followed across different closing days.
   figures: List<List<Entry>>,
   triples: Map<(Grams, Grams, Grams), List<Place>>,  // Where each three figures in a row begin.
+  by_day_of_month: Map<(time.Day, Grams), List<Place>>,
 }
 
 pub fn Search.new(registers: [Register], month: YearMonth, thresholds: Thresholds) -> Search {
@@ -28,7 +29,12 @@ pub fn Search.new(registers: [Register], month: YearMonth, thresholds: Threshold
   })
 
   var triples = Map<(Grams, Grams, Grams), List<Place>>()
+  var by_day_of_month = Map<(time.Day, Grams), List<Place>>()
   for register, days in figures {
+    for at, day in days {
+      by_day_of_month.get_or_insert((day.date.day, day.grams), []).push(Place { register, at })
+    }
+
     for at in 0..days.size - 2 {
       triples.get_or_insert(triple(days, at), []).push(Place { register, at })
     }
@@ -39,7 +45,7 @@ pub fn Search.new(registers: [Register], month: YearMonth, thresholds: Threshold
   in_month = figures.sum(days => days.count(day => day.date >= month.first_day()))
   tries = F64(in_month) * F64(figures.sum(days => days.size))
   standard = Standard { month, thresholds, least_odds: tries * reviews_per_coincidence }
-  Search { registers, standard, figures, triples }
+  Search { registers, standard, figures, triples, by_day_of_month }
 }
 
 fn triple(days: [Entry], at: Size) -> (Grams, Grams, Grams) {
@@ -57,6 +63,7 @@ pub fn Search.copies_in(self, subject: Size) -> List<Copied> {
 
   var proposals = Proposals {}
   @propose_in_order(subject, edit proposals)
+  @propose_by_date(subject, edit proposals)
   var convincing = proposals.by_rows.values().filter_map(proposal => @confirm(subject, proposal))
   convincing.sort_by(((_, verdict)) => -verdict.odds)
 
@@ -108,6 +115,42 @@ fn Search.propose_in_order(self, subject: Size, edit proposals: Proposals) {
       proposals.add(Proposal { source: place.register, run })
     }
   }
+}
+
+// Proposes each stretch of the month that repeats another month's page date by date. That isn't in
+// the same order if the two pages have different closed days, which are passed over here.
+fn Search.propose_by_date(self, subject: Size, edit proposals: Proposals) {
+  own = @page(subject, @standard.month)
+  var matches = Map<(Size, YearMonth), Int>()
+  for day in own {
+    places = @by_day_of_month.get((day.date.day, day.grams)) else panic("every figure is indexed")
+    for place in places {
+      other = @figures[place.register][place.at]
+      if @registers[place.register].grain == @registers[subject].grain
+          and could_be_copied(day.date, other.date, is_same_shop: place.register == subject) {
+        matches.increment((place.register, other.date.year_month()))
+      }
+    }
+  }
+
+  for (source, month), count in matches {
+    if count < @standard.thresholds.min_run { continue }
+    page = @page(source, month)
+    pairs = own.filter_map(day => {
+      Pair { own: day, source: try page.first_where(other => other.date.day == day.date.day) }
+    })
+
+    for run in pairs.split_where(pair => pair.own.grams != pair.source.grams) {
+      proposals.add(Proposal { source, run })
+    }
+  }
+}
+
+// A register's figures for one month.
+fn Search.page(self, register: Size, month: YearMonth) -> [Entry] {
+  days = @figures[register]
+  start = days.partition_point(day => day.date < month.first_day())
+  days[start..days.partition_point(day => day.date <= month.last_day())]
 }
 
 // Returns may be written up at the end of a month, so within a month the dates don't show which of

@@ -47,6 +47,23 @@ test "a run is followed across empty days, and from the month before" {
     == ["B 2026-02-23 < A 2026-01-10 x10"]
 }
 
+// A month in which each date has its own figure, and every seventh day is closed.
+fn page(first_closed: Int) -> List<Int> {
+  List.filled_by(28, at => if at % 7 == first_closed { 0 } else { 401 + at * at })
+}
+
+test "a page that's copied date by date is found, though its closed days have moved" {
+  shop = joined(rice_shop("A", "2026-01-01", page(3)), rice_shop("A", "2026-03-01", page(0)))
+  expect found([shop]) == ["A 2026-03-02 < A 2026-01-02 x20"]
+}
+
+test "one changed figure splits a copied page in two" {
+  var changed = page(0)
+  changed[15] += 1
+  expect found([rice_shop("A", "2026-01-01", page(3)), rice_shop("B", "2026-03-01", changed)])
+    == ["B 2026-03-02 < A 2026-01-02 x10", "B 2026-03-17 < A 2026-01-17 x9"]
+}
+
 test "a week that's repeated all month is found" {
   week = varied[..6] + [0]
   expect found([rice_shop("A", "2026-03-02", week + week + week + week)])
