@@ -2,11 +2,14 @@
 import cli
 import ./rations { Batch }
 
-pub type RunLength = Int where it >= 3
+// Fewer than three of anything show no pattern.
+pub type Minimum = Int where it >= 3
 
 pub data Thresholds {
   round_batch: Batch = 5,  // a figure is round if rations in batches of N make it up
-  min_run: RunLength = 5,  // the fewest different figures that can show copying
+  min_run: Minimum = 5,    // the fewest different figures that can show copying
+  min_days: Minimum = 12,  // the fewest days that can show uniformity
+  min_peers: Minimum = 5,  // the fewest similar shops to compare a shop with
 }
 
 pub Thresholds is cli.Cli

@@ -1,0 +1,105 @@
+// Finds shops whose figures vary far less than those of similar shops.
+import time { YearMonth }
+import ./evidence { is_fair_evidence }
+import ./rations
+import ./register { Entry, Register }
+import ./thresholds { Thresholds }
+import ./variation { Variation }
+
+// "Far below" is less than a quarter, and "a similar size" is from half to double.
+const spread_ratio = 4
+const size_ratio = 2
+
+// A month of one grain at a shop that others may be compared with.
+pub data Peer { shop: Text, group: Text, grain: Text, variation: Variation }
+
+pub data Warning { own: Variation, peers: List<Peer> }
+
+pub type Outcome = usual | uniform(Warning) | too_few_days | mostly_standard | too_few_peers
+
+fn open_days(register: Register, month: YearMonth) -> List<Entry> {
+  register.returns_in(month).filter(day => not evidence.is_closed(register, day))
+}
+
+pub fn possible_peers(
+  registers: [Register],
+  month: YearMonth,
+  thresholds: Thresholds,
+) -> List<Peer> {
+  registers.filter_map(register => {
+    days = open_days(register, month)
+    if days.size < thresholds.min_days { return none }
+    Peer {
+      shop: register.shop,
+      group: register.group,
+      grain: register.grain,
+      variation: variation.measure(days),
+    }
+  })
+}
+
+pub fn assess(
+  register: Register,
+  others: [Peer],
+  month: YearMonth,
+  thresholds: Thresholds,
+) -> Outcome {
+  // A warning needs enough days, none of them closed or explained by entitlements.
+  claim if result is :uniform(warning) {
+    warning.own.days.size >= thresholds.min_days and every day in warning.own.days {
+      register.returns.has(day)
+        and day.date.year_month() == month
+        and is_fair_evidence(register, day, thresholds.round_batch)
+        and not rations.explain(register.household_rations, 1, day.grams)
+    }
+  }
+
+  // It needs enough comparable shops too.
+  claim if result is :uniform(warning) {
+    warning.peers.size >= thresholds.min_peers and every peer in warning.peers {
+      others.has(peer)
+        and peer.shop != register.shop
+        and peer.grain == register.grain
+        and peer.group == register.group
+        and peer.variation.days.size >= thresholds.min_days
+        and peer.variation.median <= 2 * warning.own.median
+        and warning.own.median <= 2 * peer.variation.median
+    }
+  }
+
+  // A shop isn't singled out for being like most of them.
+  claim if result is :uniform(warning) {
+    2 * warning.peers.count(peer => peer.variation.spread() > 4 * warning.own.spread())
+      > warning.peers.size
+  }
+
+  open = open_days(register, month)
+  if open.size < thresholds.min_days { return :too_few_days }
+  days =
+    open.filter(day => evidence.standing(register, day, thresholds.round_batch).may_show_uniformity)
+  if days.size < thresholds.min_days { return :mostly_standard }
+
+  own = variation.measure(days)
+  peers = others.filter(peer => is_comparable(register, own, peer, thresholds))
+  if peers.size < thresholds.min_peers { return :too_few_peers }
+
+  // Setting the standard figures aside mustn't hurt a shop whose variation is in them.
+  if is_far_below(own, peers) and is_far_below(variation.measure(open), peers) {
+    :uniform(Warning { own, peers })
+  } else {
+    :usual
+  }
+}
+
+fn is_comparable(register: Register, own: Variation, peer: Peer, thresholds: Thresholds) -> Bool {
+  peer.shop != register.shop
+    and peer.grain == register.grain
+    and peer.group == register.group
+    and peer.variation.days.size >= thresholds.min_days
+    and peer.variation.median <= i128(own.median) * size_ratio
+    and own.median <= i128(peer.variation.median) * size_ratio
+}
+
+fn is_far_below(own: Variation, peers: [Peer]) -> Bool {
+  2 * peers.count(peer => peer.variation.spread() > spread_ratio * own.spread()) > peers.size
+}
