@@ -5,6 +5,7 @@ import ./sheet { Sheet }
 pub table Kind    | label: Str {
   shortfall       | "issues exceed stock"
   copied          | "copied run"
+  uniform         | "uniform figures"
   brief_shortfall | "issues ahead of a delivery"
 }
 

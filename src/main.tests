@@ -94,6 +94,37 @@ test "a copied run is shown beside its source, with the days that don't count" w
   })
 }
 
+// A's figures are steady, and those of the seven other shops aren't.
+fn write_steady_shop() {
+  var shops = "shop,open_days\nA,Mon-Sun\n"
+  var returns = header + rows("A", "2026-03-01", List.filled_by(12, at => 400 + at % 2 * 2))
+  for number in 1..=7 {
+    shops.add("P{number},Mon-Sun\n")
+    returns.add(
+      rows("P{number}", "2026-03-01", List.filled_by(12, at => 400 + at % 2 * number * 40))
+    )
+  }
+
+  write_file("d/shops.csv", shops)
+  write_file("d/stock.csv", header)
+  write_file("d/returns.csv", returns)
+}
+
+test "uniform figures are shown beside those of similar shops" with scenarios {
+  with_district(() => {
+    write_steady_shop()
+    result = check_march()
+    expect result.exit_code == 1
+    expect says(
+      result,
+      "12 days (returns.csv rows 2-13) have a spread of 0.5%, where 40.0% is typical of 7",
+    )
+    expect says(result, "A 12 400 400 402 0.5% P2 12 400 400 480 20.0%")
+    expect says(result, "P6 12 400 400 640 60.0% Innocent explanations")
+    expect check_march(each("--min-days 13", "--min-peers 8")).exit_code == 0
+  })
+}
+
 fn refusal(message: Str) -> CommandResult {
   CommandResult { exit_code: 2, stderr: "ration-check: {message}\n" }
 }

@@ -27,10 +27,11 @@ fn paragraph(lead: Str, words: Str) -> Text {
   "{lead}{lines.join("\n" + " ".repeat(lead.size))}\n"
 }
 
-// Lines a table up. Weights are aligned right, and are known by their headings.
+// Lines a table up. Numbers are aligned right, and are known by their headings.
 fn columns(indent: Str, cells: [List<Text>]) -> Text {
   alignments = cells[0].map(heading => {
-    if heading.ends_with("kg") { unicode.Align.right } else { unicode.Align.left }
+    is_number = heading.ends_with("kg") or heading is "Row" | "Days" | "Spread"
+    if is_number { unicode.Align.right } else { unicode.Align.left }
   })
 
   unicode.format_table(cells, alignments)
