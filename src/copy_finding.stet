@@ -38,6 +38,7 @@ pub fn describe(register: Register, copied: Copied) -> Finding {
     shop: register.shop,
     grain: register.grain,
     kind: :copied,
+    days: copied.verdict.counted.size,
     summary: "{summary.join(" ")} The rows are in returns.csv.",
     cells,
     explanations: explanations(copied, is_own),

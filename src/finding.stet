@@ -2,17 +2,19 @@
 import ./register { Entry }
 import ./sheet { Sheet }
 
-pub table Kind    | label: Str {
-  shortfall       | "issues exceed stock"
-  copied          | "copied run"
-  uniform         | "uniform figures"
-  brief_shortfall | "issues ahead of a delivery"
+// The points decide the order of visits.
+pub table Kind    | points: Int | label: Str {
+  shortfall       | 3           | "issues exceed stock"
+  copied          | 3           | "copied run"
+  uniform         | 2           | "uniform figures"
+  brief_shortfall | 1           | "issues ahead of a delivery"
 }
 
 pub data Finding {
   shop: Text,
   grain: Text,
   kind: Kind,
+  days: Size,  // How many returns count against the shop.
   summary: Text,
   cells: List<List<Text>>,   // A table of the evidence, with its headings first.
   explanations: List<Text>,  // Innocent ones, for the office to check.

@@ -121,6 +121,7 @@ test "uniform figures are shown beside those of similar shops" with scenarios {
     )
     expect says(result, "A 12 400 400 402 0.5% P2 12 400 400 480 20.0%")
     expect says(result, "P6 12 400 400 640 60.0% Innocent explanations")
+    expect says(result, "Rank Shop Reasons 1 A uniform figures 1. A rice: uniform figures")
     expect check_march(each("--min-days 13", "--min-peers 8")).exit_code == 0
   })
 }

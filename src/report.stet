@@ -2,18 +2,36 @@
 import unicode
 import unicode/wrapping
 import ./finding { Finding }
+import ./ranking { Suspect }
 import ./review { Review }
 
 const page_width = 96
 
 pub fn text(review: Review) -> Text {
-  var out = "Ration returns for {review.month}\n"
-  for finding in review.findings { out.add("\n{finding_text(finding)}") }
+  suspects = ranking.rank(review.findings)
+  var out = "Ration returns for {review.month}\n\n{overview(suspects)}"
+  for at, suspect in suspects {
+    out.add("\n{at + 1}. {suspect.shop}\n")
+    for finding in suspect.findings { out.add("\n{finding_text(finding)}") }
+  }
+
   out
 }
 
+fn overview(suspects: [Suspect]) -> Text {
+  if suspects.is_empty() { return "The checks found no reason for a second look.\n" }
+
+  var cells: List<List<Text>> = [["Rank", "Shop", "Reasons"]]
+  for at, suspect in suspects {
+    cells.push(["{at + 1}", suspect.shop, suspect.kinds().map(kind => kind.label).join(", ")])
+  }
+
+  lead = "Reasons for a second look at {suspects.size.with_noun("shop", "shops")}, strongest first."
+  "{lead} None is proof of wrongdoing.\n\n{columns("  ", cells)}"
+}
+
 fn finding_text(finding: Finding) -> Text {
-  var out = "  {finding.shop}, {finding.grain}: {finding.kind.label}\n"
+  var out = "  {finding.grain}: {finding.kind.label}\n"
   out.add(paragraph("    ", finding.summary))
   out.add("\n{columns("      ", finding.cells)}\n")
   out.add("    Innocent explanations to check:\n")
@@ -30,7 +48,7 @@ fn paragraph(lead: Str, words: Str) -> Text {
 // Lines a table up. Numbers are aligned right, and are known by their headings.
 fn columns(indent: Str, cells: [List<Text>]) -> Text {
   alignments = cells[0].map(heading => {
-    is_number = heading.ends_with("kg") or heading is "Row" | "Days" | "Spread"
+    is_number = heading.ends_with("kg") or heading is "Rank" | "Row" | "Days" | "Spread"
     if is_number { unicode.Align.right } else { unicode.Align.left }
   })
 

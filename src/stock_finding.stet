@@ -23,6 +23,7 @@ pub fn describe(register: Register, count: Entry, short: [Entry]) -> Finding {
     shop: register.shop,
     grain: register.grain,
     kind: if late.is_empty() { :shortfall } else { :brief_shortfall },
+    days: short.size,
     summary: summary.join(" "),
     cells: ledger(register, count, first, last),
     explanations: [

@@ -28,6 +28,7 @@ pub fn describe(register: Register, warning: Warning) -> Finding {
     shop: register.shop,
     grain: register.grain,
     kind: :uniform,
+    days: own.days.size,
     summary: summary.join(" "),
     cells,
     explanations: [
