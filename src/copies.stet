@@ -52,14 +52,16 @@ fn triple(days: [Entry], at: Size) -> (Grams, Grams, Grams) {
   (days[at].grams, days[at + 1].grams, days[at + 2].grams)
 }
 
+// Whether a register has enough to go on: it would be named if every one of its figures matched.
+pub fn Search.can_check(self, subject: Size) -> Bool {
+  run = @recent(subject).map(day => Pair { own: day, source: day })
+  @confirm(subject, Proposal { source: subject, run }) is not none
+}
+
 // The runs in one register that look copied, in order of date. No return is in two of them.
 pub fn Search.copies_in(self, subject: Size) -> List<Copied> {
-  register = @registers[subject]
-  recent = @recent(subject)
-
   // A shop that issues the same every day matches thousands of places, and none could count.
-  fair = copy_rule.fair_figures(register, recent, @standard.thresholds)
-  if Set.of(fair.map(day => day.grams)).size < @standard.thresholds.min_run { return [] }
+  if not @can_check(subject) { return [] }
 
   var proposals = Proposals {}
   @propose_in_order(subject, edit proposals)

@@ -41,12 +41,8 @@ fn main() -> u8 {
     return bad_input
   }
 
-  // A mistyped month would otherwise look like a clean one.
-  if records.registers.all(register => register.returns_in(options.month).is_empty()) {
-    return complain(bad_input, "returns.csv has no returns for {options.month}")
-  }
-
   outcome = review.run(records, options.month, options.thresholds)
+    else return complain(bad_input, "returns.csv has no returns for {options.month}")
   io.write_stdout(report.text(outcome)) catch e {
     return complain(output_lost, "the report is incomplete: {e}")
   }

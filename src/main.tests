@@ -29,7 +29,43 @@ fn says(result: CommandResult, words: Str) -> Bool {
 }
 
 test "a month with nothing wrong exits with 0" with scenarios {
-  with_district(() => { expect check_march().exit_code == 0 })
+  report = """
+    Ration returns for 2026-03
+    2 returns from 1 shop, up to 2026-03-03
+    Settings: --round-batch 5 --min-run 5 --min-days 12 --min-peers 5
+
+    The checks found no reason for a second look.
+
+    Limits of this review, which don't count against any shop
+
+      Copying not checked, as too few different figures aren't round:
+        A (rice)
+
+      Uniformity not checked, as there are too few open days:
+        A (rice)
+
+    """
+  with_district(() => { expect check_march() == CommandResult { stdout: report } })
+}
+
+test "gaps in the records are listed, and count against nobody" with scenarios {
+  with_district(() => {
+    write_file("d/shops.csv", "shop,open_days\nA,Mon-Sat\nB,Mon-Sun\nC,Mon\nD,Mon\n")
+    write_file("d/closures.csv", "shop,from,to\nA,2026-03-05,2026-03-10\n")
+    write_file("d/stock.csv", header + "A,rice,2026-03-02,20\nC,rice,2026-03-01,0\n")
+    write_file(
+      "d/returns.csv",
+      header + rows("A", "2026-03-01", [99, 20]) + rows("B", "2026-03-01", List.filled(12, 420)),
+    )
+    result = check_march()
+    expect result.exit_code == 0
+    expect says(result, "No returns for the month: C (rice), D Open")
+    expect says(result, "taken as nothing issued: A (rice, 4 days) Issues")
+    expect says(result, "counted toward stock only: A (rice, returns.csv row 2) Stock")
+    expect says(result, "there's no count in stock.csv: B (rice) Stock")
+    expect says(result, "before the count in stock.csv: A (rice, 2026-03-02) Copying")
+    expect says(result, "entitlements explain most figures: B (rice)")
+  })
 }
 
 test "a shortfall is shown with its arithmetic and its rows" with scenarios {
@@ -122,6 +158,7 @@ test "uniform figures are shown beside those of similar shops" with scenarios {
     expect says(result, "A 12 400 400 402 0.5% P2 12 400 400 480 20.0%")
     expect says(result, "P6 12 400 400 640 60.0% Innocent explanations")
     expect says(result, "Rank Shop Reasons 1 A uniform figures 1. A rice: uniform figures")
+    expect says(check_march("--min-peers 8"), "too few similar shops: A (rice), P1 (rice)")
     expect check_march(each("--min-days 13", "--min-peers 8")).exit_code == 0
   })
 }

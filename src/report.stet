@@ -2,6 +2,7 @@
 import unicode
 import unicode/wrapping
 import ./finding { Finding }
+import ./gaps { Gap, Reason }
 import ./ranking { Suspect }
 import ./review { Review }
 
@@ -9,13 +10,23 @@ const page_width = 96
 
 pub fn text(review: Review) -> Text {
   suspects = ranking.rank(review.findings)
-  var out = "Ration returns for {review.month}\n\n{overview(suspects)}"
+  var out = "{heading(review)}\n{overview(suspects)}"
   for at, suspect in suspects {
     out.add("\n{at + 1}. {suspect.shop}\n")
     for finding in suspect.findings { out.add("\n{finding_text(finding)}") }
   }
 
+  if not review.gaps.is_empty() { out.add("\n{gaps_text(review.gaps)}") }
   out
+}
+
+fn heading(review: Review) -> Text {
+  limits = review.thresholds
+  [
+    "Ration returns for {review.month}",
+    "{review.return_count.with_noun("return", "returns")} from {review.shop_count.with_noun("shop", "shops")}, up to {review.last_day}",
+    "Settings: --round-batch {limits.round_batch} --min-run {limits.min_run} --min-days {limits.min_days} --min-peers {limits.min_peers}\n",
+  ].join("\n")
 }
 
 fn overview(suspects: [Suspect]) -> Text {
@@ -39,6 +50,17 @@ fn finding_text(finding: Finding) -> Text {
   out
 }
 
+fn gaps_text(gaps: [Gap]) -> Text {
+  var out = "Limits of this review, which don't count against any shop\n"
+  for reason in Reason.all {
+    subjects = gaps.filter(gap => gap.reason == reason).map(gap => gap.subject)
+    if subjects.is_empty() { continue }
+    out.add("\n  {reason.heading}:\n{paragraph("    ", subjects.join(", "))}")
+  }
+
+  out
+}
+
 // Wraps the text. The first line begins with `lead`, and the rest are indented as far.
 fn paragraph(lead: Str, words: Str) -> Text {
   lines = wrapping.at_spaces(words, F64(page_width - lead.size), word => F64(word.char_count()))
@@ -47,8 +69,8 @@ fn paragraph(lead: Str, words: Str) -> Text {
 
 // Lines a table up. Numbers are aligned right, and are known by their headings.
 fn columns(indent: Str, cells: [List<Text>]) -> Text {
-  alignments = cells[0].map(heading => {
-    is_number = heading.ends_with("kg") or heading is "Rank" | "Row" | "Days" | "Spread"
+  alignments = cells[0].map(title => {
+    is_number = title.ends_with("kg") or title is "Rank" | "Row" | "Days" | "Spread"
     if is_number { unicode.Align.right } else { unicode.Align.left }
   })
 

@@ -1,0 +1,44 @@
+// What the checks couldn't cover. None of it counts against a shop.
+import time { Date, YearMonth }
+import ./finding { cite }
+import ./register { Register }
+
+pub table Reason      | heading: Str {
+  no_returns          | "No returns for the month"
+  missing_days        | "Open days with no return, taken as nothing issued"
+  issued_while_closed | "Issues on closed days, counted toward stock only"
+  no_count            | "Stock not checked, as there's no count in stock.csv"
+  late_count          | "Stock not checked before the count in stock.csv"
+  too_few_figures     | "Copying not checked, as too few different figures aren't round"
+  too_few_days        | "Uniformity not checked, as there are too few open days"
+  mostly_standard     | "Uniformity not checked, as entitlements explain most figures"
+  too_few_peers       | "Uniformity not checked, as there are too few similar shops"
+}
+
+pub data Gap { reason: Reason, subject: Text }
+
+pub fn of(register: Register, reason: Reason, detail: Str = "") -> Gap {
+  about = if detail.is_empty() { register.grain } else { "{register.grain}, {detail}" }
+  Gap { reason, subject: "{register.shop} ({about})" }
+}
+
+// Where a register's returns and its calendar disagree, up to `last_day` of the month.
+pub fn in_returns(register: Register, month: YearMonth, last_day: Date) -> List<Gap> {
+  returns = register.returns_in(month)
+  missing = month.first_day().through(last_day).count(date => {
+    register.calendar.is_open(date) and not returns.any(day => day.date == date)
+  })
+
+  while_closed = returns.filter(day => day.grams > 0 and not register.calendar.is_open(day.date))
+
+  var gaps = List<Gap>()
+  if missing > 0 {
+    gaps.push(of(register, :missing_days, missing.with_noun("day", "days")))
+  }
+
+  if not while_closed.is_empty() {
+    gaps.push(of(register, :issued_while_closed, cite(:returns, while_closed)))
+  }
+
+  gaps
+}
