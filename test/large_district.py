@@ -1,0 +1,88 @@
+#!/usr/bin/env python3
+"""Runs the built program on a year of a large district, whose shops are honest but for a few.
+
+It expects just those few to be named, and looks each cited pair of rows up in returns.csv.
+"""
+import datetime
+import os
+import random
+import re
+import subprocess
+import sys
+
+SHOPS = int(sys.argv[1]) if len(sys.argv) > 1 else 2000
+YEAR = [datetime.date(2026, 1, 1) + datetime.timedelta(days) for days in range(365)]
+OPEN = [day for day in YEAR if day.weekday() != 6]
+DECEMBER = [day for day in OPEN if day.month == 12]
+random.seed(1)
+
+
+def honest_kg(number, grain, day):
+    """Households come most often early in the month. One shop in twenty has a daily quota."""
+    usual = 3 + number % 40
+    if number % 20 == 19:
+        return 35 * usual
+    households = max(0, round(random.gauss(usual * (1.3 - day.day / 50), usual ** 0.5)))
+    if grain == "rice":
+        return 35 * households
+    return 5 * round(households * random.uniform(3.5, 5.5))
+
+
+def write(name, header, rows):
+    with open(name, "w") as file:
+        file.write(header + "\n")
+        file.writelines(",".join(map(str, row)) + "\n" for row in rows)
+
+
+registers = {
+    (f"S{number}", grain): {day: honest_kg(number, grain, day) for day in OPEN}
+    for number in range(SHOPS)
+    for grain in ("rice", "wheat")
+}
+
+# Each month's delivery is just what the month issues, so stock runs down to exactly 0.
+late = {("S14", "wheat"): 3}
+missing = {("S15", "rice"): 35}
+for day, source in zip(DECEMBER, OPEN):
+    registers["S10", "rice"][day] = registers["S10", "rice"][source]
+for day in DECEMBER[5:19]:
+    registers["S11", "wheat"][day] = registers["S12", "wheat"][day]
+for day in DECEMBER:
+    registers["S13", "wheat"][day] = 5 * random.randint(70, 74)
+
+deliveries = []
+for key, days in registers.items():
+    for month in range(1, 13):
+        kg = sum(figure for day, figure in days.items() if day.month == month)
+        delay, lost = (late.get(key, 0), missing.get(key, 0)) if month == 12 else (0, 0)
+        deliveries.append((*key, datetime.date(2026, month, 1 + delay), kg - lost))
+
+returns = [(*key, str(day), days[day]) for day in OPEN for key, days in registers.items()]
+write("shops.csv", "shop,open_days", ((f"S{number}", "Mon-Sat") for number in range(SHOPS)))
+write("closures.csv", "shop,from,to", [])
+write("entitlements.csv", "grain,kg,per", [
+    ("rice", 35, "household"), ("wheat", 35, "household"), ("wheat", 5, "person")])
+write("stock.csv", "shop,grain,date,kg", ((*key, YEAR[0], 0) for key in registers))
+write("deliveries.csv", "shop,grain,date,kg", deliveries)
+write("returns.csv", "shop,grain,date,kg", returns)
+
+run = subprocess.run([os.environ["PROGRAM"], ".", "--month", "2026-12"], capture_output=True, text=True)
+assert run.returncode == 1, run.stderr
+
+named = dict(re.findall(r"^ +\d+  (S\d+) +(.+)$", run.stdout, re.M))
+assert named == {
+    "S10": "copied run",
+    "S11": "copied run",
+    "S12": "copied run",
+    "S13": "uniform figures",
+    "S14": "issues ahead of a delivery",
+    "S15": "issues exceed stock",
+}, named
+assert "by up to 35 kg" in run.stdout
+
+pairs = re.findall(r"^ +(2026\S+) +(\d+) +([\d,]+)  (2026\S+) +(\d+)", run.stdout, re.M)
+assert len(pairs) >= len(DECEMBER) + 2 * 14, len(pairs)
+for date, row, kg, source_date, source_row in pairs:
+    figure = int(kg.replace(",", ""))
+    assert returns[int(row) - 2][2:] == (date, figure)
+    assert returns[int(source_row) - 2][2:] == (source_date, figure)
