@@ -15,11 +15,11 @@ pub table Reason      | heading: Str {
   too_few_peers       | "Uniformity not checked, as there are too few similar shops"
 }
 
-pub data Gap { reason: Reason, subject: Text }
+pub data Gap { reason: Reason, grain: Text, subject: Text }
 
 pub fn of(register: Register, reason: Reason, detail: Str = "") -> Gap {
-  about = if detail.is_empty() { register.grain } else { "{register.grain}, {detail}" }
-  Gap { reason, subject: "{register.shop} ({about})" }
+  subject = if detail.is_empty() { register.shop } else { "{register.shop} ({detail})" }
+  Gap { reason, grain: register.grain, subject }
 }
 
 // Where a register's returns and its calendar disagree, up to `last_day` of the month.

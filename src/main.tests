@@ -39,10 +39,10 @@ test "a month with nothing wrong exits with 0" with scenarios {
     Limits of this review, which don't count against any shop
 
       Copying not checked, as too few different figures aren't round:
-        A (rice)
+        rice: A
 
       Uniformity not checked, as there are too few open days:
-        A (rice)
+        rice: A
 
     """
   with_district(() => { expect check_march() == CommandResult { stdout: report } })
@@ -59,12 +59,12 @@ test "gaps in the records are listed, and count against nobody" with scenarios {
     )
     result = check_march()
     expect result.exit_code == 0
-    expect says(result, "No returns for the month: C (rice), D Open")
-    expect says(result, "taken as nothing issued: A (rice, 4 days) Issues")
-    expect says(result, "counted toward stock only: A (rice, returns.csv row 2) Stock")
-    expect says(result, "there's no count in stock.csv: B (rice) Stock")
-    expect says(result, "before the count in stock.csv: A (rice, 2026-03-02) Copying")
-    expect says(result, "entitlements explain most figures: B (rice)")
+    expect says(result, "No returns for the month: rice: C any grain: D Open")
+    expect says(result, "taken as nothing issued: rice: A (4 days) Issues")
+    expect says(result, "counted toward stock only: rice: A (returns.csv row 2) Stock")
+    expect says(result, "there's no count in stock.csv: rice: B Stock")
+    expect says(result, "before the count in stock.csv: rice: A (2026-03-02) Copying")
+    expect says(result, "entitlements explain most figures: rice: B")
   })
 }
 
@@ -158,7 +158,7 @@ test "uniform figures are shown beside those of similar shops" with scenarios {
     expect says(result, "A 12 400 400 402 0.5% P2 12 400 400 480 20.0%")
     expect says(result, "P6 12 400 400 640 60.0% Innocent explanations")
     expect says(result, "Rank Shop Reasons 1 A uniform figures 1. A rice: uniform figures")
-    expect says(check_march("--min-peers 8"), "too few similar shops: A (rice), P1 (rice)")
+    expect says(check_march("--min-peers 8"), "too few similar shops: rice: A, P1")
     expect check_march(each("--min-days 13", "--min-peers 8")).exit_code == 0
   })
 }

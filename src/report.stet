@@ -53,9 +53,11 @@ fn finding_text(finding: Finding) -> Text {
 fn gaps_text(gaps: [Gap]) -> Text {
   var out = "Limits of this review, which don't count against any shop\n"
   for reason in Reason.all {
-    subjects = gaps.filter(gap => gap.reason == reason).map(gap => gap.subject)
-    if subjects.is_empty() { continue }
-    out.add("\n  {reason.heading}:\n{paragraph("    ", subjects.join(", "))}")
+    by_grain = gaps.filter(gap => gap.reason == reason).group_by(gap => gap.grain)
+    if not by_grain.is_empty() { out.add("\n  {reason.heading}:\n") }
+    for grain, same in by_grain {
+      out.add(paragraph("    ", "{grain}: {same.map(gap => gap.subject).join(", ")}"))
+    }
   }
 
   out

@@ -54,7 +54,7 @@ pub fn run(district: District, month: YearMonth, thresholds: Thresholds) -> Revi
   }
 
   for shop in district.shops_without_records {
-    review.gaps.push(Gap { reason: :no_returns, subject: shop })
+    review.gaps.push(Gap { reason: :no_returns, grain: "any grain", subject: shop })
   }
 
   review
