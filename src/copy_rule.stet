@@ -46,10 +46,13 @@ pub fn judge(register: Register, recent: [Entry], run: [Pair], standard: Standar
   if not counted.any(pair => pair.own.date.year_month() == standard.month) { return none }
 
   // A figure that the shop reports on one day in four would match one time in four. So a small
-  // shop, which has few possible totals, needs a longer run than a large one.
+  // shop, which has few possible totals, needs a longer run than a large one. The source isn't
+  // tallied, or copying a figure would itself make that figure look common.
   var odds = 1.0
   for pair in counted {
-    odds *= F64(fair.size) / F64(fair.count(day => day.grams == pair.own.grams))
+    repeats =
+      fair.count(day => day.grams == pair.own.grams and day != pair.own and day != pair.source)
+    odds *= F64(fair.size) / F64(1 + repeats)
   }
 
   if odds < standard.least_odds { return none }

@@ -43,3 +43,14 @@ test "a run has to reach the month under review" {
   expect judge_all(rice_shop("A", "2026-02-24", [11, 12, 13, 14, 15])) is none
   expect judge_all(rice_shop("A", "2026-02-25", [11, 12, 13, 14, 15])) is not none
 }
+
+test "a shop's copy of its own figures doesn't make them look common" {
+  register = in_march([11, 12, 13, 14, 15, 11, 12, 13, 14, 15])
+  run = List.filled_by(5, at => Pair {
+    own: register.returns[at + 5],
+    source: register.returns[at],
+  })
+
+  standard = Standard { month: march, thresholds: Thresholds {}, least_odds: 1.0 }
+  expect judge(register, register.returns, run, standard)?.odds == 100_000.0
+}
