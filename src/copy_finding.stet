@@ -11,7 +11,8 @@ pub fn describe(register: Register, copied: Copied) -> Finding {
   whose = if is_own { "the shop's own" } else { "those of {copied.source_shop}" }
   summary = [
     "{copied.run.size} figures from {first.own.date} to {last.own.date} match {whose}",
-    "from {first.source.date} to {last.source.date}, to the gram.",
+    "from {first.source.date} to {last.source.date}, to the gram, passing over days with no",
+    "issue. {copied.verdict.counted.size} of them count. The rows are in returns.csv.",
   ]
 
   var cells: List<List<Text>> = [["Date", "Row", "Issued, kg", "Same as", "Row"]]
@@ -39,7 +40,7 @@ pub fn describe(register: Register, copied: Copied) -> Finding {
     grain: register.grain,
     kind: :copied,
     days: copied.verdict.counted.size,
-    summary: "{summary.join(" ")} The rows are in returns.csv.",
+    summary: summary.join(" "),
     cells,
     explanations: explanations(copied, is_own),
   }

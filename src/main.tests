@@ -118,6 +118,7 @@ test "a copied run is shown beside its source, with the days that don't count" w
     result = check_march()
     expect result.exit_code == 1
     expect says(result, "12 figures from 2026-03-02 to 2026-03-13 match those of B from 2026-02-02")
+    expect says(result, "10 of them count.")
     expect says(result, "2026-03-04 4 350 2026-02-04 16 round, so not counted")
     expect says(result, "2026-03-08 8 329 2026-02-08 20 closed, so not counted")
     expect says(result, "typed in under both names")
