@@ -30,6 +30,22 @@ expect_exit 0 "$PROGRAM" d --month 2026-03
 expect_exit 1 "$PROGRAM" d --month 2026-04
 expect_text out 'by up to 0.001 kg'
 
+# Gokul's steady quota and the week that Harda and Indapur were closed count against nobody.
+example=$(dirname "$0")/../example
+expect_exit 0 "$PROGRAM" "$example" --month 2026-02
+expect_exit 1 "$PROGRAM" "$example" --month 2026-03
+expect_text out 'a second look at 4 shops'
+expect_text out '1  Belur    copied run'
+expect_text out '2  Chandor  issues exceed stock'
+expect_text out '3  Devli    uniform figures'
+expect_text out '4  Erandol  issues ahead of a delivery'
+
+# The largest weights and the last month that can be written.
+most=9223372036854775.807
+printf 'shop,grain,date,kg\nA,rice,9999-12-30,%s\nA,rice,9999-12-31,%s\n' $most $most > d/returns.csv
+expect_exit 1 "$PROGRAM" d --month 9999-12
+expect_text out 'by up to 18,446,744,073,709,451.614 kg'
+
 expect_exit 2 "$PROGRAM" missing --month 2026-03
 expect_text err 'no such file or folder'
 
