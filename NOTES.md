@@ -23,3 +23,30 @@
 6. Every finding cites rows that really show it, and gives innocent explanations to check.
 7. Nothing is passed over in silence: a bad row stops the run, and a check that couldn't be made
    is listed.
+
+## Other rules that a user would notice
+
+- Rows are numbered as in a spreadsheet, where the header is row 1. More than 31 scattered rows are
+  cited by their number and their ends.
+- Names of shops, grains and groups match whatever their case, or the spaces around them.
+- An unknown shop or grain, a second count, a second return for a day, and a weight that's negative,
+  finer than a gram or written as 1E+3 are all bad rows. Several deliveries on one day are fine.
+- A month with no returns at all is bad input, and not a clean month.
+- A day's deliveries come before its issues.
+- A shortfall is never reset. It's reported again in later months, on any day that it leaves short,
+  until the records are corrected or a newer count replaces the old one.
+- An open day with no return is taken as nothing issued, and is listed, up to the last day of the
+  month on which any shop has a return.
+- A return of 0 is treated as a closed day. Grain issued on a closed day counts toward stock, and is
+  listed.
+- With several rations, "made up of rations" means a multiple of their greatest common divisor, which
+  errs on the shop's side.
+- A copied run may begin in the month before, but has to have a counted figure in the month reviewed.
+  Its source is the same grain, and is never from a later month. Of equal sources, the earliest is cited.
+- Two shops that match within one month are both named, since either may hold the originals.
+- A run has to be so unlikely that, by a rough estimate, chance would give the district one in a
+  hundred reviews.
+- A shop isn't called uniform unless its figures are steady both with and without the exempt ones.
+- Shops are ranked by points, with each kind of finding counted once: 3 for issues that exceed stock,
+  3 for a copied run, 2 for uniform figures and 1 for issues ahead of a delivery. Ties go by the number
+  of days in question, and then by name.
