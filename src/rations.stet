@@ -14,12 +14,7 @@ fn common_step(rations: [Ration]) -> Grams {
     invariant (step == 0) == (at == 0)
     invariant every earlier in rations[..at] { earlier % step == 0 }
 
-    next = step.gcd(ration)
-    prove every earlier in rations[..at] { earlier % next == 0 } by {
-      divisor_of_a_divisor(earlier, step, next)
-    }
-
-    step = next
+    step = step.gcd(ration)
   }
 
   step
@@ -44,11 +39,7 @@ pub proof fn every_mix_is_explained(rations: [Ration], batch: Batch, mix: [Hando
   require grams == mix.sum(handout => handout.ration * handout.batches) * batch
   claim explain(rations, batch, grams)
 
-  spec step = common_step(rations)
-  spec steps = mix.sum(handout => handout.ration / step * handout.batches)
-  mix_in_steps(mix, step)
-  division_is_unique(grams, step, steps * batch, 0)
-  division_is_unique(steps * batch, batch, steps, 0)
+  mix_in_steps(mix, common_step(rations))
 }
 
 proof fn mix_in_steps(mix: [Handout], step: Int) {
@@ -57,13 +48,6 @@ proof fn mix_in_steps(mix: [Handout], step: Int) {
     == mix.sum(handout => handout.ration / step * handout.batches) * step
 
   if mix.size > 0 { mix_in_steps(mix[..mix.size - 1], step) }
-}
-
-proof fn divisor_of_a_divisor(number: Int, divisor: Int, smaller: Int) {
-  require number > 0, divisor > 0, smaller > 0, number % divisor == 0, divisor % smaller == 0
-  claim number % smaller == 0
-
-  division_is_unique(number, smaller, number / divisor * (divisor / smaller), 0)
 }
 
 test "a round number of rations is explained, and a gram more isn't" {

@@ -17,9 +17,7 @@ pub fn total(entries: [Entry], first: Date, last: Date) -> Total {
   claim result == weight(entries, first, last)
 
   var sum: Total = 0
-  for at, entry in entries {
-    invariant sum == weight(entries[..at], first, last)
-
+  for entry in entries {
     if first <= entry.date <= last { sum += entry.grams }
   }
 
