@@ -12,6 +12,11 @@ pub fn Calendar.is_open(self, day: Date) -> Bool {
     if closure.first <= day <= closure.last { not result }
   }
 
+  // Nothing else closes a shop.
+  claim result
+    or not @weekdays.has(day.weekday())
+    or any closure in @closures { closure.first <= day <= closure.last }
+
   @weekdays.has(day.weekday()) and not @closures.any(it => it.first <= day <= it.last)
 }
 

@@ -4,15 +4,25 @@ import ./grams { Grams }
 pub type Ration = Int where it > 0  // In grams.
 pub type Batch = Int where it > 0   // How many rations make a round number of them.
 
+spec fn divides_all(unit: Int, rations: [Ration]) -> Bool {
+  unit > 0 and every ration in rations { ration % unit == 0 }
+}
+
 // The largest weight that divides every ration, or 0 if there are none.
 fn common_step(rations: [Ration]) -> Grams {
   claim (result == 0) == rations.is_empty()
   claim every ration in rations { ration % result == 0 }
+  claim every unit: Ration {
+    if divides_all(unit, rations) { result % unit == 0 }
+  }
 
   var step: Grams = 0
   for at, ration in rations {
     invariant (step == 0) == (at == 0)
     invariant every earlier in rations[..at] { earlier % step == 0 }
+    invariant every unit: Ration {
+      if divides_all(unit, rations) { step % unit == 0 }
+    }
 
     step = step.gcd(ration)
   }
@@ -30,6 +40,29 @@ pub fn explain(rations: [Ration], batch: Batch, grams: Grams) -> Bool {
 
   step = common_step(rations)
   step > 0 and grams % step == 0 and grams / step % batch == 0
+}
+
+// Whatever unit the rations are all made of, a round figure is whole batches of that unit. So with
+// rations of 20 and 35 kg in batches of five, only multiples of 25 kg are round.
+pub proof fn nothing_else_is_explained(
+  rations: [Ration],
+  batch: Batch,
+  grams: Grams,
+  unit: Ration,
+) {
+  require explain(rations, batch, grams), divides_all(unit, rations)
+  claim rations.size > 0 and grams % (unit * batch) == 0
+
+  step = common_step(rations)
+  multiple_of_batches(grams, step, unit, batch)
+}
+
+proof fn multiple_of_batches(grams: Int, step: Int, unit: Int, batch: Int) {
+  require grams >= 0, step > 0, unit > 0, batch > 0
+  require grams % step == 0, grams / step % batch == 0, step % unit == 0
+  claim grams % (unit * batch) == 0
+
+  prove grams == (grams / step / batch * (step / unit)) * (unit * batch)
 }
 
 pub data Handout { ration: Ration, batches: Size }
@@ -59,6 +92,11 @@ test "a round number of rations is explained, and a gram more isn't" {
 test "rations can be mixed" {
   expect explain([35_000, 20_000], 5, 275_000)
   expect not explain([35_000, 20_000], 1, 276_000)
+}
+
+test "with several rations, just the batches of their common unit are round" {
+  kilograms = each(1..=200)
+  expect explain([35_000, 20_000], 5, kilograms * 1000) == (kilograms % 25 == 0)
 }
 
 test "with no rations, nothing is explained" { expect not explain([], 1, 350_000) }
