@@ -6,9 +6,7 @@ import ./register { Entry, Register }
 import ./thresholds { Thresholds }
 import ./variation { Variation }
 
-// "Far below" is less than a quarter, and "a similar size" is from half to double.
-const spread_ratio = 4
-const size_ratio = 2
+const size_ratio = 2  // "A similar size" is from half to double.
 
 // A month of one grain at a shop that others may be compared with.
 pub data Peer { shop: Text, group: Text, grain: Text, variation: Variation }
@@ -69,8 +67,7 @@ pub fn assess(
 
   // A shop isn't singled out for being like most of them.
   claim if result is :uniform(warning) {
-    2 * warning.peers.count(peer => peer.variation.spread() > 4 * warning.own.spread())
-      > warning.peers.size
+    2 * warning.peers.count(peer => warning.own.is_far_below(peer.variation)) > warning.peers.size
   }
 
   open = open_days(register, month)
@@ -101,5 +98,5 @@ fn is_comparable(register: Register, own: Variation, peer: Peer, thresholds: Thr
 }
 
 fn is_far_below(own: Variation, peers: [Peer]) -> Bool {
-  2 * peers.count(peer => peer.variation.spread() > spread_ratio * own.spread()) > peers.size
+  2 * peers.count(peer => own.is_far_below(peer.variation)) > peers.size
 }

@@ -75,3 +75,9 @@ test "standard figures that vary count in a shop's favor" {
 test "other months aren't observations" {
   expect outcome(rice_shop("A", each("2026-02-28", "2026-03-21"), around(400, 1))) is :too_few_days
 }
+
+test "exactly a quarter isn't uniform, even where the spreads don't divide evenly" {
+  twelfth = shop("A", List.filled_by(12, at => 300 + at % 2 * 25))
+  third = shop("P", List.filled_by(12, at => 300 + at % 2 * 100))
+  expect outcome(twelfth, copies_of(third, 5)) is :usual
+}
