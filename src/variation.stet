@@ -6,8 +6,39 @@ pub type Positive = Int where it > 0
 
 // The highest and the lowest tenth of the days are left out of `low` and `high`, so that one busy
 // day can't hide a month of steady ones.
-pub data Variation { days: List<Entry>, low: Grams, median: Positive, high: Grams }
-  where low <= median <= high
+pub type Variation {
+  pub readonly days: List<Entry>,
+  pub readonly low: Grams,
+  pub readonly median: Positive,
+  pub readonly high: Grams,
+} where low <= median <= high
+  claim is_at_rank(@days, @low, @days.size / 10)
+  claim is_at_rank(@days, @median, (@days.size - 1) / 2)
+  claim is_at_rank(@days, @high, @days.size - 1 - @days.size / 10)
+
+pub Variation is Equal
+
+// Whether this weight would have `rank` days before it, if they were lined up from the lightest.
+spec fn is_at_rank(days: [Entry], grams: Int, rank: Int) -> Bool {
+  days.count(day => day.grams < grams) <= rank < days.count(day => day.grams <= grams)
+}
+
+proof fn sorted_weights_are_ranked(days: [Entry], weights: [Grams], rank: Int) {
+  require is_permutation(weights, days.map(day => day.grams)), 0 <= rank < weights.size
+  require every j in 0..weights.size {
+    every i in 0..j { weights[i] <= weights[j] }
+  }
+
+  claim is_at_rank(days, weights[rank], rank)
+
+  grams = weights[rank]
+  prove weights[rank..].count(weight => weight < grams) == 0
+  prove weights.count(weight => weight < grams) <= rank
+  prove weights[..rank + 1].count(weight => weight <= grams) == rank + 1
+  prove weights.count(weight => weight <= grams) > rank
+  prove days.count(day => day.grams < grams) == weights.count(weight => weight < grams)
+  prove days.count(day => day.grams <= grams) == weights.count(weight => weight <= grams)
+}
 
 pub fn measure(days: [Entry]) -> Variation {
   require not days.is_empty(), days.all(day => day.grams > 0)
@@ -15,6 +46,9 @@ pub fn measure(days: [Entry]) -> Variation {
 
   weights = days.map(day => day.grams).sorted()
   tenth = weights.size / 10
+  proof sorted_weights_are_ranked(days, weights, tenth)
+  proof sorted_weights_are_ranked(days, weights, (weights.size - 1) / 2)
+  proof sorted_weights_are_ranked(days, weights, weights.size - 1 - tenth)
   Variation {
     days,
     low: weights[tenth],
