@@ -1,5 +1,6 @@
 // Puts the office's files together into a register for each grain at each shop.
 import csv
+import time { Date }
 import unicode { name_key }
 import ./calendar { Calendar, Closure }
 import ./rations { Ration }
@@ -8,20 +9,25 @@ import ./sheet { BadRow, Sheet, bad_cell, cell, each_row }
 
 pub data BadInput { problems: List<Text> }
 
-pub data District {
-  registers: List<Register>,  // In order of shop, and then of grain.
-  shops_without_records: List<Text>,
+pub type District {
+  pub readonly registers: List<Register>,  // In order of shop, and then of grain.
+  pub readonly shops_without_records: List<Text>,
 }
+  claim @registers.all_distinct(register => (register.shop, register.grain))
 
 type Shop { name: Text, group: Text, calendar: Calendar, row: Size }
 type Grain { name: Text, rations: List<Ration> = [], household_rations: List<Ration> = [] }
 
-// The keys are `name_key`s, so "Rice" and "rice" are one grain.
+// A register, and the rows that it can't hold until they've been put in order.
+type Draft { register: Register, deliveries: List<Entry> = [], returns: List<Entry> = [] }
+
 type Loader {
+  // These two are keyed by `name_key`, so "Rice" and "rice" are one grain.
   shops: Map<Text, Shop> = Map(),
   grains: Map<Text, Grain> = Map(),
-  registers: Map<(Text, Text), Register> = Map(),
+  drafts: Map<(Text, Text), Draft> = Map(),
 }
+  claim every key, draft in @drafts { key == (draft.register.shop, draft.register.grain) }
 
 // Reads the files, whose text `read` supplies. Any bad row stops the run, since a delivery that was
 // skipped would make an honest shop look short.
@@ -39,10 +45,7 @@ pub fn load<E>(read: fn(Sheet) -> Text fails E) -> District {
   problems.append(each_row(:deliveries, read(:deliveries), row => loader.add_delivery(row)))
   problems.append(each_row(:returns, read(:returns), row => loader.add_return(row)))
 
-  district = loader.finish()
-  for register in district.registers { problems.append(repeated_returns(register)) }
-  if not problems.is_empty() { fail BadInput { problems } }
-  district
+  loader.finish(problems)
 }
 
 fn Loader.add_shop(edit self, row: csv.Reader) {
@@ -86,7 +89,8 @@ fn Loader.add_closure(edit self, row: csv.Reader) {
 }
 
 fn Loader.add_count(edit self, row: csv.Reader) {
-  edit register = @registers[@open_register(row)]
+  key = @open_draft(row)
+  edit register = @drafts[key].register
   if register.count is some(earlier) {
     fail BadRow { message: "row {earlier.row} already has a count for this shop and grain" }
   }
@@ -95,13 +99,13 @@ fn Loader.add_count(edit self, row: csv.Reader) {
 }
 
 fn Loader.add_delivery(edit self, row: csv.Reader) {
-  key = @open_register(row)
-  @registers[key].deliveries.push(entry(row))
+  key = @open_draft(row)
+  @drafts[key].deliveries.push(entry(row))
 }
 
 fn Loader.add_return(edit self, row: csv.Reader) {
-  key = @open_register(row)
-  @registers[key].returns.push(entry(row))
+  key = @open_draft(row)
+  @drafts[key].returns.push(entry(row))
 }
 
 fn entry(row: csv.Reader) -> Entry {
@@ -114,14 +118,14 @@ fn Loader.shop_key(self, row: csv.Reader) -> Text {
   key
 }
 
-// Returns the key of the row's register, and starts that register if it's new.
-fn Loader.open_register(edit self, row: csv.Reader) -> (Text, Text) {
-  key = (@shop_key(row), name_key(cell(row, "grain")))
-  if not @registers.has(key) {
-    shop = @shops[key.0]
-    grain =
-      @grains.get(key.1) else fail bad_cell(row, "grain", "listed in {Sheet.entitlements.file}")
-    @registers[key] = Register {
+// Returns the key of the row's draft, and starts that draft if it's new.
+fn Loader.open_draft(edit self, row: csv.Reader) -> (Text, Text) {
+  shop = @shops[@shop_key(row)]
+  grain = @grains.get(name_key(cell(row, "grain")))
+    else fail bad_cell(row, "grain", "listed in {Sheet.entitlements.file}")
+  key = (shop.name, grain.name)
+  if not @drafts.has(key) {
+    register = Register {
       shop: shop.name,
       group: shop.group,
       grain: grain.name,
@@ -129,19 +133,25 @@ fn Loader.open_register(edit self, row: csv.Reader) -> (Text, Text) {
       rations: grain.rations,
       household_rations: grain.household_rations,
     }
+
+    @drafts[key] = Draft { register }
   }
 
   key
 }
 
-fn Loader.finish(self) -> District {
-  var registers = @registers.values()
-  registers.sort_by(register => (register.shop[..], register.grain[..]))
-  for edit register in registers {
-    register.deliveries.sort_by(delivery => delivery.date)
-    register.returns.sort_by(day => day.date)
-  }
+// Fails if there were problems with the rows, or if a day has two returns.
+fn Loader.finish(self, earlier_problems: [Text]) -> District {
+  claim if not earlier_problems.is_empty() { fails }
 
+  var drafts = @drafts.values()
+  prove drafts.all_distinct(draft => (draft.register.shop, draft.register.grain))
+  drafts.sort_by(draft => (draft.register.shop[..], draft.register.grain[..]))
+  prove drafts.all_distinct(draft => (draft.register.shop, draft.register.grain))
+  problems = earlier_problems + drafts.flat_map(draft => repeated_returns(draft.returns))
+  if not problems.is_empty() { fail BadInput { problems } }
+
+  registers = drafts.map(draft => draft.finish())
   recorded = Set.of(registers.map(register => register.shop))
   names = @shops.values().map(shop => shop.name)
   District {
@@ -150,12 +160,36 @@ fn Loader.finish(self) -> District {
   }
 }
 
-fn repeated_returns(register: Register) -> List<Text> {
-  var problems = List<Text>()
-  for same_day in register.returns.chunks_by(day => day.date) {
-    for repeat in same_day[1..] {
-      message = "row {same_day[0].row} already has a return for this shop, grain and date"
-      problems.push("{Sheet.returns.file} row {repeat.row}: {message}")
+fn Draft.finish(self) -> Register {
+  proved require @returns.all_distinct(day => day.date)
+  claim result == Register { ..@register, deliveries: result.deliveries, returns: result.returns }
+  claim is_permutation(result.deliveries, @deliveries), is_permutation(result.returns, @returns)
+
+  deliveries = @deliveries.sorted_by(delivery => delivery.date)
+  returns = @returns.sorted_by(day => day.date)
+
+  // These show that Register's own tests of the order never fail.
+  prove every i in 1..deliveries.size { deliveries[i - 1].date <= deliveries[i].date }
+  prove every i in 1..returns.size { returns[i - 1].date < returns[i].date }
+  Register { ..@register, deliveries, returns }
+}
+
+fn repeated_returns(returns: [Entry]) -> List<Text> {
+  claim result.is_empty() == returns.all_distinct(day => day.date)
+
+  var problems = List<Text>(), first_rows = Map<Date, Size>()
+  for at, day in returns {
+    invariant every date: Date {
+      first_rows.has(date) == returns[..at].any(day => day.date == date)
+    }
+
+    invariant problems.is_empty() == returns[..at].all_distinct(day => day.date)
+
+    if first_rows.get(day.date) is some(first) {
+      message = "row {first} already has a return for this shop, grain and date"
+      problems.push("{Sheet.returns.file} row {day.row}: {message}")
+    } else {
+      first_rows[day.date] = day.row
     }
   }
 

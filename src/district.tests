@@ -74,6 +74,20 @@ test "every bad row is reported" {
   ]
 }
 
+test "a second return for a day is refused, however far it is from the first" {
+  rows = """
+    A,rice,2026-03-05,1
+    B,rice,2026-03-05,1
+    A,rice,2026-03-02,1
+    a,RICE,2026-03-05,2
+    A,rice,2026-03-05,0
+    """
+  expect problems_with(:returns, header + rows) == [
+    "returns.csv row 5: row 2 already has a return for this shop, grain and date",
+    "returns.csv row 6: row 2 already has a return for this shop, grain and date",
+  ]
+}
+
 test "bad shops, entitlements, closures and counts are refused" {
   expect problems_with(:shops, "shop,open_days\nA,Mon\na,Tue\n,Mon\nB,daily\n") == [
     "shops.csv row 3: a is already in row 2",

@@ -7,6 +7,12 @@ import ./rations { Ration }
 // A dated weight, and the row of its file, as a spreadsheet numbers it.
 pub data Entry { date: Date, grams: Grams, row: Size }
 
+// In order of date.
+pub type Deliveries = List<Entry> where every i in 1..it.size { it[i - 1].date <= it[i].date }
+
+// In order of date, with at most one a day.
+pub type Returns = List<Entry> where every i in 1..it.size { it[i - 1].date < it[i].date }
+
 pub data Register {
   shop: Text,
   group: Text = "",  // Shops are compared only within a group.
@@ -15,8 +21,8 @@ pub data Register {
   rations: List<Ration> = [],  // Every standard entitlement to this grain.
   household_rations: List<Ration> = [],  // Those of them that are for a whole household.
   count: Entry? = none,  // The stock at the start of its day, before any delivery or issue.
-  deliveries: List<Entry> = [],  // In order of date.
-  returns: List<Entry> = [],  // In order of date, with at most one a day.
+  deliveries: Deliveries = [],
+  returns: Returns = [],
 }
 
 pub fn Register.returns_in(self, month: YearMonth) -> List<Entry> {
