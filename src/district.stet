@@ -3,6 +3,7 @@ import csv
 import time { Date }
 import unicode { name_key }
 import ./calendar { Calendar, Closure }
+import ./grams
 import ./rations { Ration }
 import ./register { Entry, Register }
 import ./sheet { BadRow, Sheet, bad_cell, cell, each_row }
@@ -12,8 +13,35 @@ pub data BadInput { problems: List<Text> }
 pub type District {
   pub readonly registers: List<Register>,  // In order of shop, and then of grain.
   pub readonly shops_without_records: List<Text>,
+  rows: ProofOnly<List<Row>>,  // Every count, delivery and return that was read.
 }
   claim @registers.all_distinct(register => (register.shop, register.grain))
+
+  // Each row is in its own register once, unchanged, and a register holds nothing else.
+  claim every row in @rows {
+    any register in @registers { row.key == (register.shop, register.grain) }
+  }
+
+  claim every register in @registers {
+    spec key = (register.shop, register.grain)
+    is_only_count(register.count, entries(@rows, :stock, key))
+      and is_permutation(register.deliveries, entries(@rows, :deliveries, key))
+      and is_permutation(register.returns, entries(@rows, :returns, key))
+  }
+
+type Book = stock | deliveries | returns
+
+// A row as it was read. Its key is its shop and grain, as shops.csv and entitlements.csv spell
+// them.
+data Row { book: Book, key: (Text, Text), entry: Entry }
+
+spec fn entries(rows: [Row], book: Book, key: (Text, Text)) -> [Entry] {
+  rows.filter(row => row.book == book and row.key == key).map(row => row.entry)
+}
+
+spec fn is_only_count(count: Entry?, counts: [Entry]) -> Bool {
+  if count is some(only) { counts == [only] } else { counts.size == 0 }
+}
 
 type Shop { name: Text, group: Text, calendar: Calendar, row: Size }
 type Grain { name: Text, rations: List<Ration> = [], household_rations: List<Ration> = [] }
@@ -26,8 +54,17 @@ type Loader {
   shops: Map<Text, Shop> = Map(),
   grains: Map<Text, Grain> = Map(),
   drafts: Map<(Text, Text), Draft> = Map(),
+  rows: ProofOnly<List<Row>> = proof_only([]),
 }
   claim every key, draft in @drafts { key == (draft.register.shop, draft.register.grain) }
+  claim every row in @rows { @drafts.has(row.key) }
+  claim every key, draft in @drafts { holds_its_rows(draft, key, @rows) }
+
+spec fn holds_its_rows(draft: Draft, key: (Text, Text), rows: [Row]) -> Bool {
+  is_only_count(draft.register.count, entries(rows, :stock, key))
+    and draft.deliveries == entries(rows, :deliveries, key)
+    and draft.returns == entries(rows, :returns, key)
+}
 
 // Reads the files, whose text `read` supplies. Any bad row stops the run, since a delivery that was
 // skipped would make an honest shop look short.
@@ -41,9 +78,11 @@ pub fn load<E>(read: fn(Sheet) -> Text fails E) -> District {
 
   // Closures come first, since a register starts with a copy of its shop's calendar.
   problems.append(each_row(:closures, read(:closures), row => loader.add_closure(row)))
-  problems.append(each_row(:stock, read(:stock), row => loader.add_count(row)))
-  problems.append(each_row(:deliveries, read(:deliveries), row => loader.add_delivery(row)))
-  problems.append(each_row(:returns, read(:returns), row => loader.add_return(row)))
+  problems.append(each_row(:stock, read(:stock), row => loader.add_entry(:stock, row)))
+  problems.append(
+    each_row(:deliveries, read(:deliveries), row => loader.add_entry(:deliveries, row))
+  )
+  problems.append(each_row(:returns, read(:returns), row => loader.add_entry(:returns, row)))
 
   loader.finish(problems)
 }
@@ -88,24 +127,55 @@ fn Loader.add_closure(edit self, row: csv.Reader) {
   for key in keys { @shops[key].calendar.closures.push(Closure { first, last }) }
 }
 
-fn Loader.add_count(edit self, row: csv.Reader) {
+fn Loader.add_entry(edit self, book: Book, row: csv.Reader) {
+  // A good row is logged once, with what its cells say.
+  claim if succeeds {
+    spec logged = @rows[@rows.size - 1]
+    @rows == old @rows + [logged]
+      and logged.book == book
+      and logged.key.0 == @shops[name_key(cell(row, "shop"))].name
+      and logged.key.1 == @grains[name_key(cell(row, "grain"))].name
+      and logged.entry.date == Date.parse(cell(row, "date"))
+      and logged.entry.grams == grams.parse_kg(cell(row, "kg"))
+      and logged.entry.row == row.row_number
+  }
+
+  // A row is refused only for a bad cell, or for being a second count.
+  claim if fails {
+    not @shops.has(name_key(cell(row, "shop")))
+      or not @grains.has(name_key(cell(row, "grain")))
+      or Date.parse(cell(row, "date")) is none
+      or grams.parse_kg(cell(row, "kg")) is none
+      or (book == :stock
+        and entries(
+          @rows,
+          :stock,
+          (@shops[name_key(cell(row, "shop"))].name, @grains[name_key(cell(row, "grain"))].name),
+        ).size > 0)
+  }
+
   key = @open_draft(row)
-  edit register = @drafts[key].register
-  if register.count is some(earlier) {
+  if book == :stock and @drafts[key].register.count is some(earlier) {
     fail BadRow { message: "row {earlier.row} already has a count for this shop and grain" }
   }
 
-  register.count = entry(row)
+  @file(Row { book, key, entry: entry(row) })
 }
 
-fn Loader.add_delivery(edit self, row: csv.Reader) {
-  key = @open_draft(row)
-  @drafts[key].deliveries.push(entry(row))
-}
+fn Loader.file(edit self, row: Row) {
+  proved require @drafts.has(row.key)
+  proved require row.book != :stock or @drafts[row.key].register.count is none
+  claim @rows == old @rows + [row]
+  claim identical(@shops, old @shops), identical(@grains, old @grains)
 
-fn Loader.add_return(edit self, row: csv.Reader) {
-  key = @open_draft(row)
-  @drafts[key].returns.push(entry(row))
+  edit draft = @drafts[row.key]
+  match row.book {
+    :stock => draft.register.count = row.entry
+    :deliveries => draft.deliveries.push(row.entry)
+    :returns => draft.returns.push(row.entry)
+  }
+
+  @rows = proof_only(@rows + [row])
 }
 
 fn entry(row: csv.Reader) -> Entry {
@@ -143,6 +213,7 @@ fn Loader.open_draft(edit self, row: csv.Reader) -> (Text, Text) {
 // Fails if there were problems with the rows, or if a day has two returns.
 fn Loader.finish(self, earlier_problems: [Text]) -> District {
   claim if not earlier_problems.is_empty() { fails }
+  claim if succeeds { result.rows == @rows }
 
   var drafts = @drafts.values()
   prove drafts.all_distinct(draft => (draft.register.shop, draft.register.grain))
@@ -157,6 +228,7 @@ fn Loader.finish(self, earlier_problems: [Text]) -> District {
   District {
     registers,
     shops_without_records: names.filter(name => not recorded.has(name)).sorted(),
+    rows: @rows,
   }
 }
 

@@ -1,3 +1,4 @@
+import ./grams { Grams, kg }
 import ./helpers { date }
 
 const header = "shop,grain,date,kg\n"
@@ -47,6 +48,87 @@ test "the files become registers, in order of shop and date" {
       Entry { date: date("2026-03-02"), grams: 0, row: 3 },
       Entry { date: date("2026-03-03"), grams: 7500, row: 2 },
     ],
+  }
+}
+
+type Day = Int where 1 <= it <= 9
+
+// A row of a generated file. Its names may be in capitals, and a blank row may come before it.
+data Drawn {
+  is_a: Bool,
+  is_rice: Bool,
+  is_upper: Bool,
+  is_after_blank: Bool,
+  day: Day,
+  grams: Grams,
+}
+
+type DrawnRows = List<Drawn> where it.size <= 12
+
+fn Drawn.key(self) -> (Text, Text) {
+  (if @is_a { "a" } else { "b" }, if @is_rice { "rice" } else { "wheat" })
+}
+
+// The text of a file, and the key and entry that each of its rows should give.
+fn file_of(rows: [Drawn]) -> (Text, List<((Text, Text), Entry)>) {
+  var lines: List<Text> = [header.trim()], expected = List<((Text, Text), Entry)>()
+  for row in rows {
+    if row.is_after_blank { lines.push(",,,") }
+    day = "2026-03-0{row.day}"
+    line = "{row.key().0},{row.key().1},{day},{kg(row.grams).replace(",", "")}"
+    lines.push(if row.is_upper { line.upper_ascii() } else { line })
+    expected.push((row.key(), Entry { date: date(day), grams: row.grams, row: lines.size }))
+  }
+
+  (lines.join("\n"), expected)
+}
+
+test "each row of each file reaches its own register" (
+  counts: DrawnRows,
+  deliveries: DrawnRows,
+  returns: DrawnRows,
+) {
+  // A second count and a second return are bad rows, which other tests try.
+  files = [
+    file_of(counts.group_by(row => row.key()).map((_, same) => same[0])),
+    file_of(deliveries),
+    file_of(returns.group_by(row => (row.key(), row.day)).map((_, same) => same[0])),
+  ]
+  district = load(which => match which {
+    :shops => "shop,open_days,group\nb,Tue,town\na,Mon,\n"
+    :closures => "shop,from,to\nb,2026-03-03,\n"
+    :entitlements => "grain,kg,per\nwheat,5,person\nrice,35,\n"
+    :stock => files[0].0
+    :deliveries => files[1].0
+    :returns => files[2].0
+  })
+
+  keys = Set.of(files.flat_map(file => file.1.map(row => row.0))).keys().sorted()
+  expect district.registers.map(register => (register.shop, register.grain)) == keys
+  expect district.shops_without_records
+    == ["a", "b"].map(name => "{name}").filter(name => not keys.any(key => key.0 == name))
+
+  closure = Closure { first: date("2026-03-03"), last: date("2026-03-03") }
+  for at, (shop, grain) in keys {
+    own = files.map(file => {
+      file.1.filter(row => row.0 == keys[at]).map(row => row.1).sorted_by(entry => entry.date)
+    })
+
+    expect district.registers[at] == Register {
+      shop,
+      group: if shop == "a" { "" } else { "town" },
+      grain,
+      calendar: if shop == "a" {
+        Calendar { weekdays: [1] }
+      } else {
+        Calendar { weekdays: [2], closures: [closure] }
+      },
+      rations: if grain == "rice" { [35_000] } else { [5000] },
+      household_rations: if grain == "rice" { [35_000] } else { [] },
+      count: own[0].first(),
+      deliveries: own[1],
+      returns: own[2],
+    }
   }
 }
 

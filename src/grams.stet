@@ -9,6 +9,11 @@ type Kilograms = Decimal(3)
 
 // Reads kilograms, such as "412.5". A weight that's negative or finer than a gram is refused.
 pub fn parse_kg(text: Str) -> Grams? {
+  claim if result is some(grams) { Kilograms.read(text)?.units == grams }
+  claim every grams: Grams {
+    if text == fixed_point_text(grams, 3) { result == grams }
+  }
+
   // A spreadsheet that writes 1.23E+5 has already dropped digits.
   if text.has('e') or text.has('E') { return none }
   kilograms = try Kilograms.read(text)
