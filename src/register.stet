@@ -28,3 +28,12 @@ pub data Register {
 pub fn Register.returns_in(self, month: YearMonth) -> List<Entry> {
   @returns.filter(day => day.date.year_month() == month)
 }
+
+pub spec fn is_in_order(days: [Entry]) -> Bool {
+  every j in 0..days.size {
+    every i in 0..j { days[i].date < days[j].date }
+  }
+}
+
+// What Returns says of neighbors holds of any two.
+pub proof fn returns_are_in_order(register: Register) { claim is_in_order(register.returns) }

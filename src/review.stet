@@ -82,6 +82,8 @@ fn Review.check_copies(edit self, register: Register, search: copies.Search, at:
 }
 
 fn Review.check_uniformity(edit self, register: Register, peers: [Peer]) {
+  proved require peers.all_distinct(peer => (peer.shop, peer.grain))
+
   match uniformity.assess(register, peers, @month, @thresholds) {
     :usual => {}
     :uniform(warning) => @findings.push(uniformity_finding.describe(register, warning))
