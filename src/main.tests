@@ -100,6 +100,16 @@ test "a delivery that may have been entered late is named" with scenarios {
   })
 }
 
+test "a late delivery is said to cover just the month under review" with scenarios {
+  with_district(() => {
+    // February 2 would still be short.
+    write_file("d/stock.csv", header + "A,rice,2026-02-01,0\n")
+    write_file("d/returns.csv", header + "A,rice,2026-02-02,70\nA,rice,2026-03-02,80\n")
+    write_file("d/deliveries.csv", header + "A,rice,2026-03-05,1000\n")
+    expect says(check_march(), "No day of the month would be short if this grain had arrived")
+  })
+}
+
 // Rows of returns on consecutive days.
 fn rows(shop: Str, first_day: Str, kilograms: [Int]) -> Text {
   days = rice_shop(shop, first_day, kilograms).returns

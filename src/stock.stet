@@ -78,16 +78,81 @@ pub proof fn a_delivery_never_hurts(
 
 pub const late_entry_days = 7
 
+// The weight of those `early` deliveries that are dated in the week after a day.
+spec fn in_next_week(register: Register, early: [Entry], day: Entry) -> Int {
+  register.deliveries.sum(delivery => {
+    is_in_time = early.has(delivery) and 1 <= time.days_between(day.date, delivery.date) <= 7
+    if is_in_time { delivery.grams } else { 0 }
+  })
+}
+
+// Whether issues would exceed stock on this day, had the `early` deliveries come a week sooner, or
+// on the day of the count if that's later.
+pub spec fn is_short(register: Register, count: Entry, early: [Entry], day: Entry) -> Bool {
+  weight(register.returns, count.date, day.date)
+    > received(register, count, day.date) + in_next_week(register, early, day)
+}
+
+// What the report says: no day of the month would be short if this grain had arrived sooner.
+pub proof fn late_deliveries_cover_the_month(register: Register, count: Entry, month: YearMonth) {
+  spec late = late_deliveries(register, count, short_days(register, count, month))
+  claim late.is_empty() or every day in register.returns {
+    if day.date.year_month() == month and day.date >= count.date and day.grams > 0 {
+      not is_short(register, count, late, day)
+    }
+  }
+}
+
 // The deliveries that would cover every short day if each had arrived up to a week before its
 // recorded date. It's empty if even that wouldn't be enough.
 pub fn late_deliveries(register: Register, count: Entry, short: [Entry]) -> List<Entry> {
-  is_covered = short.all(day => {
-    soon = register.deliveries.filter(delivery => is_soon_after(delivery, day))
-    closing(register, count, day.date) + soon.sum(delivery => Total(delivery.grams)) >= 0
-  })
+  proved require every day in short {
+    day.date >= count.date and is_short(register, count, [], day)
+  }
 
-  if not is_covered { return [] }
-  register.deliveries.filter(delivery => short.any(day => is_soon_after(delivery, day)))
+  claim every delivery in result {
+    register.deliveries.has(delivery)
+      and any day in short { 1 <= time.days_between(day.date, delivery.date) <= 7 }
+  }
+
+  claim if not result.is_empty() {
+    every day in short { not is_short(register, count, result, day) }
+  }
+
+  // No shop is denied the milder finding unless a week wouldn't be enough.
+  claim if result.is_empty() and not short.is_empty() {
+    any day in short { is_short(register, count, register.deliveries, day) }
+  }
+
+  if not short.all(day => is_covered_soon(register, count, day)) { return [] }
+  late = register.deliveries.filter(delivery => short.any(day => is_soon_after(delivery, day)))
+  prove every day in short {
+    in_next_week(register, late, day) == in_next_week(register, register.deliveries, day)
+  } by {
+    prove every delivery in register.deliveries {
+      if 1 <= time.days_between(day.date, delivery.date) <= 7 { late.has(delivery) }
+    }
+
+    the_week_is_all_there(register, late, day)
+  }
+
+  late
+}
+
+proof fn the_week_is_all_there(register: Register, late: [Entry], day: Entry) {
+  require every delivery in register.deliveries {
+    if 1 <= time.days_between(day.date, delivery.date) <= 7 { late.has(delivery) }
+  }
+
+  claim in_next_week(register, late, day) == in_next_week(register, register.deliveries, day)
+}
+
+fn is_covered_soon(register: Register, count: Entry, day: Entry) -> Bool {
+  claim result == not is_short(register, count, register.deliveries, day)
+
+  soon = register.deliveries.filter(delivery => is_soon_after(delivery, day))
+  prove soon.sum(delivery => delivery.grams) == in_next_week(register, register.deliveries, day)
+  closing(register, count, day.date) + soon.sum(delivery => Total(delivery.grams)) >= 0
 }
 
 fn is_soon_after(delivery: Entry, day: Entry) -> Bool {

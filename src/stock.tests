@@ -57,3 +57,30 @@ test "a delivery may have been entered late if it's soon enough and large enough
   expect late_deliveries(rice([entry("2026-03-10", 1000)], short), count, short).is_empty()
   expect late_deliveries(rice([entry("2026-03-09", 999)], short), count, short).is_empty()
 }
+
+type Days = List<(u8, u8)> where it.size <= 40
+
+// Really moves the deliveries, where the claims only add up their weights.
+test "the late deliveries cover the month, or no deliveries would" (days: Days) {
+  count = entry("2026-02-26", 0)
+  var deliveries = List<Entry>(), returns = List<Entry>()
+  for at, (delivered, issued) in days {
+    day = count.date.plus_days(at * 2 - at % 3) else panic("too many days")
+    deliveries.push(Entry { date: day, grams: delivered, row: at })
+    returns.push(Entry { date: day, grams: issued, row: at })
+  }
+
+  short = short_days(rice(deliveries, returns), count, march)
+  late = late_deliveries(rice(deliveries, returns), count, short)
+  moved = deliveries.map(delivery => {
+    sooner = max(delivery.date.plus_days(-7) else panic("too early"), count.date)
+    if late.is_empty() or late.has(delivery) {
+      Entry { ..delivery, date: sooner }
+    } else {
+      delivery
+    }
+  })
+
+  still_short = short_days(rice(moved.sorted_by(delivery => delivery.date), returns), count, march)
+  expect still_short.is_empty() == (short.is_empty() or not late.is_empty())
+}

@@ -8,6 +8,14 @@ import ./stock
 
 pub fn describe(register: Register, count: Entry, short: [Entry]) -> Finding {
   require not short.is_empty()
+  proved require every day in short {
+    day.date >= count.date and stock.is_short(register, count, [], day)
+  }
+
+  claim result.shop == register.shop, result.grain == register.grain, result.days == short.size
+  claim result.kind is :shortfall | :brief_shortfall
+  claim (result.kind == :shortfall)
+    == any day in short { stock.is_short(register, count, register.deliveries, day) }
 
   first = short[0].date
   last = short[short.size - 1].date
@@ -74,8 +82,8 @@ fn ledger(register: Register, count: Entry, first: Date, last: Date) -> List<Lis
 }
 
 fn late_delivery(deliveries: [Entry]) -> Text {
-  "A delivery may have been entered late. No day would be short if this grain had arrived up to "
-    + "{stock.late_entry_days} days sooner: {deliveries.map(delivery_text).join("; ")}."
+  "A delivery may have been entered late. No day of the month would be short if this grain had "
+    + "arrived up to {stock.late_entry_days} days sooner: {deliveries.map(delivery_text).join("; ")}."
 }
 
 fn missing_delivery(register: Register, last: Date) -> Text {
