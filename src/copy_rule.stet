@@ -22,6 +22,8 @@ pub fn fair_figures(register: Register, days: [Entry], thresholds: Thresholds) -
     days.has(day) and is_fair_evidence(register, day, thresholds.round_batch)
   }
 
+  claim result == days.filter(day => is_fair_evidence(register, day, thresholds.round_batch))
+
   days.filter(day => evidence.standing(register, day, thresholds.round_batch).may_show_copying)
 }
 
@@ -40,14 +42,35 @@ pub fn judge(register: Register, recent: [Entry], run: [Pair], standard: Standar
     Set.of(verdict.counted.map(pair => pair.own.grams)).size >= standard.thresholds.min_run
   }
 
+  // Every fair match counts, and a run is let off only for one of three reasons.
+  spec matches = run.filter(pair => {
+    pair.own.grams == pair.source.grams
+      and recent.has(pair.own)
+      and is_fair_evidence(register, pair.own, standard.thresholds.round_batch)
+  })
+
+  claim if result is some(verdict) { verdict.counted == matches }
+  claim (result is none)
+    == (Set.of(matches.map(pair => pair.own.grams)).size < standard.thresholds.min_run
+      or not matches.any(pair => pair.own.date.year_month() == standard.month)
+      or odds_of(matches, fair_figures(register, recent, standard.thresholds))
+        < standard.least_odds)
+
   fair = fair_figures(register, recent, standard.thresholds)
   counted = run.filter(pair => pair.own.grams == pair.source.grams and fair.has(pair.own))
+  prove counted == matches
   if Set.of(counted.map(pair => pair.own.grams)).size < standard.thresholds.min_run { return none }
   if not counted.any(pair => pair.own.date.year_month() == standard.month) { return none }
 
-  // A figure that the shop reports on one day in four would match one time in four. So a small
-  // shop, which has few possible totals, needs a longer run than a large one. The source isn't
-  // tallied, or copying a figure would itself make that figure look common.
+  odds = odds_of(counted, fair)
+  if odds < standard.least_odds { return none }
+  Verdict { counted, odds }
+}
+
+// A figure that the shop reports on one day in four would match one time in four. So a small shop,
+// which has few possible totals, needs a longer run than a large one. The source isn't tallied, or
+// copying a figure would itself make that figure look common.
+fn odds_of(counted: [Pair], fair: [Entry]) -> F64 {
   var odds = 1.0
   for pair in counted {
     repeats =
@@ -55,8 +78,7 @@ pub fn judge(register: Register, recent: [Entry], run: [Pair], standard: Standar
     odds *= F64(fair.size) / F64(1 + repeats)
   }
 
-  if odds < standard.least_odds { return none }
-  Verdict { counted, odds }
+  odds
 }
 
 // Whatever they match, closed days and round figures never make a run.
