@@ -1,8 +1,9 @@
 // Searches a district's returns for runs of figures that appear twice.
 import time { Date, YearMonth }
 import ./copy_rule { Pair, Standard, Verdict }
+import ./evidence { is_fair_evidence }
 import ./grams { Grams }
-import ./register { Entry, Register }
+import ./register { Entry, Register, is_in_order }
 import ./thresholds { Thresholds }
 
 // A run has to be so unlikely that chance would give a district one in this many reviews.
@@ -14,16 +15,69 @@ type Place { register: Size, at: Size }
 type Proposal { source: Size, run: List<Pair> }
 
 pub type Search {
-  registers: [Register],
-  standard: Standard,
+  pub readonly registers: [Register],
+  pub readonly standard: Standard,
   // For each register, the returns that issue something, up to the end of the month. Leaving out
   // the empty days lets a run be followed across different closing days.
   figures: List<List<Entry>>,
   triples: Map<(Grams, Grams, Grams), List<Place>>,  // Where each three figures in a row begin.
   by_day_of_month: Map<(time.Day, Grams), List<Place>>,
 }
+  claim every key, places in @by_day_of_month {
+    every place in places { is_day_of_month(@figures, place, key.0) }
+  }
+  claim @registers.all_distinct(register => (register.shop, register.grain))
+  claim @figures.size == @registers.size and every at, days in @figures {
+    is_in_order(days) and every day in days { @registers[at].returns.has(day) and day.grams > 0 }
+  }
+
+// Two different returns of one grain and weight, of which the source isn't from a later month.
+pub spec fn is_real_match(own: Register, source: Register, pair: Pair) -> Bool {
+  own.returns.has(pair.own)
+    and source.returns.has(pair.source)
+    and source.grain == own.grain
+    and pair.source.grams == pair.own.grams
+    and pair.source.date.year_month() <= pair.own.date.year_month()
+    and (source.shop != own.shop or pair.source.date < pair.own.date)
+}
+
+// The run has enough different figures that aren't round or from closed days, and one in the month.
+pub spec fn has_enough_figures(own: Register, copied: Copied, standard: Standard) -> Bool {
+  counted = copied.verdict.counted
+  Set.of(counted.map(pair => pair.own.grams)).size >= standard.thresholds.min_run
+    and counted.any(pair => pair.own.date.year_month() == standard.month)
+    and every pair in counted {
+      copied.run.has(pair) and is_fair_evidence(own, pair.own, standard.thresholds.round_batch)
+    }
+}
+
+spec fn is_day_of_month(figures: [List<Entry>], place: Place, day: Int) -> Bool {
+  place.register < figures.size
+    and place.at < figures[place.register].size
+    and figures[place.register][place.at].date.day == day
+}
+
+spec fn is_real(registers: [Register], subject: Int, proposal: Proposal) -> Bool {
+  0 <= subject < registers.size
+    and proposal.source < registers.size
+    and every pair in proposal.run {
+      is_real_match(registers[subject], registers[proposal.source], pair)
+    }
+}
+
+spec fn are_real(registers: [Register], subject: Int, proposals: Proposals) -> Bool {
+  every _, proposal in proposals.by_rows { is_real(registers, subject, proposal) }
+}
 
 pub fn Search.new(registers: [Register], month: YearMonth, thresholds: Thresholds) -> Search {
+  proved require registers.all_distinct(register => (register.shop, register.grain))
+  claim result.registers == registers
+  claim result.standard.month == month, result.standard.thresholds == thresholds
+
+  prove every each in registers { is_in_order(each.returns) } by {
+    register.returns_are_in_order(each)
+  }
+
   figures = registers.map(register => {
     register.returns.filter(day => day.grams > 0 and day.date <= month.last_day())
   })
@@ -60,6 +114,16 @@ pub fn Search.can_check(self, subject: Size) -> Bool {
 
 // The runs in one register that look copied, in order of date. No return is in two of them.
 pub fn Search.copies_in(self, subject: Size) -> List<Copied> {
+  require subject < @registers.size
+  claim every copied in result {
+    any source in @registers {
+      source.shop == copied.source_shop
+        and every pair in copied.run { is_real_match(@registers[subject], source, pair) }
+    }
+  }
+
+  claim every copied in result { has_enough_figures(@registers[subject], copied, @standard) }
+
   // A shop that issues the same every day matches thousands of places, and none could count.
   if not @can_check(subject) { return [] }
 
@@ -71,7 +135,17 @@ pub fn Search.copies_in(self, subject: Size) -> List<Copied> {
 
   // The strongest run keeps its days. A weaker one has to convince without them.
   var copies = List<Copied>()
+  prove every found in convincing { is_real(@registers, subject, found.0) }
   for (proposal, _) in convincing {
+    invariant every copied in copies {
+      any source in @registers {
+        source.shop == copied.source_shop
+          and every pair in copied.run { is_real_match(@registers[subject], source, pair) }
+      }
+    }
+
+    invariant every copied in copies { has_enough_figures(@registers[subject], copied, @standard) }
+
     run = proposal.run.filter(pair => {
       not copies.any(earlier => earlier.run.any(taken => taken.own == pair.own))
     })
@@ -89,16 +163,25 @@ fn Search.confirm(self, subject: Size, proposal: Proposal) -> (Proposal, Verdict
 
 // The figures of this month and the one before, so that a run can cross from one to the other.
 fn Search.recent(self, subject: Size) -> [Entry] {
+  claim every day in result { @figures[subject].has(day) }
+
   days = @figures[subject]
   days[days.partition_point(day => day.date.year_month().months_until(@standard.month) > 1)..]
 }
 
 // Proposes each stretch of the shop's figures that appears elsewhere in the same order.
 fn Search.propose_in_order(self, subject: Size, edit proposals: Proposals) {
+  proved require subject < @registers.size, are_real(@registers, subject, proposals)
+  claim are_real(@registers, subject, proposals)
+
   own = @recent(subject)
   for start in 0..own.size - 2 {
+    invariant are_real(@registers, subject, proposals)
+
     places = @triples.get(triple(own, start)) else panic("every triple is indexed")
     for place in places {
+      invariant are_real(@registers, subject, proposals)
+
       if @registers[place.register].grain != @registers[subject].grain { continue }
       source = @figures[place.register]
       is_continuation =
@@ -107,6 +190,10 @@ fn Search.propose_in_order(self, subject: Size, edit proposals: Proposals) {
 
       var run = List<Pair>()
       for offset, day in own[start..] {
+        invariant every pair in run {
+          is_real_match(@registers[subject], @registers[place.register], pair)
+        }
+
         other = source.get(place.at + offset) else break
         if other.grams != day.grams { break }
         if could_be_copied(day.date, other.date, is_same_shop: place.register == subject) {
@@ -122,11 +209,18 @@ fn Search.propose_in_order(self, subject: Size, edit proposals: Proposals) {
 // Proposes each stretch of the month that repeats another month's page date by date. That isn't in
 // the same order if the two pages have different closed days, which are passed over here.
 fn Search.propose_by_date(self, subject: Size, edit proposals: Proposals) {
+  proved require subject < @registers.size, are_real(@registers, subject, proposals)
+  claim are_real(@registers, subject, proposals)
+
   own = @page(subject, @standard.month)
   var matches = Map<(Size, YearMonth), Int>()
   for day in own {
+    invariant every key, _ in matches { @could_be_source(subject, key.0, key.1) }
+
     places = @by_day_of_month.get((day.date.day, day.grams)) else panic("every figure is indexed")
     for place in places {
+      invariant every key, _ in matches { @could_be_source(subject, key.0, key.1) }
+
       other = @figures[place.register][place.at]
       if @registers[place.register].grain == @registers[subject].grain
           and could_be_copied(day.date, other.date, is_same_shop: place.register == subject) {
@@ -136,6 +230,8 @@ fn Search.propose_by_date(self, subject: Size, edit proposals: Proposals) {
   }
 
   for (source, month), count in matches {
+    invariant are_real(@registers, subject, proposals)
+
     if count < @standard.thresholds.min_run { continue }
     page = @page(source, month)
     pairs = own.filter_map(day => {
@@ -143,13 +239,27 @@ fn Search.propose_by_date(self, subject: Size, edit proposals: Proposals) {
     })
 
     for run in pairs.split_where(pair => pair.own.grams != pair.source.grams) {
+      invariant are_real(@registers, subject, proposals)
+
       proposals.add(Proposal { source, run })
     }
   }
 }
 
+// Whether the month under review could have been copied from this page.
+spec fn Search.could_be_source(self, subject: Int, source: Int, month: YearMonth) -> Bool {
+  0 <= subject < @registers.size
+    and 0 <= source < @registers.size
+    and @registers[source].grain == @registers[subject].grain
+    and if source == subject { month < @standard.month } else { month <= @standard.month }
+}
+
 // A register's figures for one month.
 fn Search.page(self, register: Size, month: YearMonth) -> [Entry] {
+  claim every day in result {
+    @figures[register].has(day) and day.date.year_month() == month
+  }
+
   days = @figures[register]
   start = days.partition_point(day => day.date < month.first_day())
   days[start..days.partition_point(day => day.date <= month.last_day())]
@@ -158,6 +268,8 @@ fn Search.page(self, register: Size, month: YearMonth) -> [Entry] {
 // Returns may be written up at the end of a month, so within a month the dates don't show which of
 // two shops copied the other.
 fn could_be_copied(day: Date, source: Date, is_same_shop: Bool) -> Bool {
+  claim result == (source.year_month() <= day.year_month() and (source < day or not is_same_shop))
+
   if is_same_shop { source < day } else { source <= day.year_month().last_day() }
 }
 
@@ -166,6 +278,8 @@ fn could_be_copied(day: Date, source: Date, is_same_shop: Bool) -> Bool {
 type Proposals { by_rows: Map<List<Size>, Proposal> = Map() }
 
 fn Proposals.add(edit self, take proposal: Proposal) {
+  claim every rows, kept in @by_rows { kept == old proposal or (old @by_rows).get(rows) == kept }
+
   first = proposal.run.first() else return
   rows = proposal.run.map(pair => pair.own.row)
   if @by_rows.get(rows) is some(kept) and kept.run[0].source.date <= first.source.date { return }
