@@ -66,7 +66,8 @@ spec fn is_real(registers: [Register], subject: Int, proposal: Proposal) -> Bool
 }
 
 spec fn are_real(registers: [Register], subject: Int, proposals: Proposals) -> Bool {
-  every _, proposal in proposals.by_rows { is_real(registers, subject, proposal) }
+  proposals.from_itself.all(proposal => is_real(registers, subject, proposal))
+    and every _, proposal in proposals.by_rows { is_real(registers, subject, proposal) }
 }
 
 pub fn Search.new(registers: [Register], month: YearMonth, thresholds: Thresholds) -> Search {
@@ -130,13 +131,13 @@ pub fn Search.copies_in(self, subject: Size) -> List<Copied> {
   var proposals = Proposals {}
   @propose_in_order(subject, edit proposals)
   @propose_by_date(subject, edit proposals)
-  var convincing = proposals.by_rows.values().filter_map(proposal => @confirm(subject, proposal))
-  convincing.sort_by(((_, verdict)) => -verdict.odds)
+  convincing = @strongest_first(subject, proposals.by_rows.values())
+    + @strongest_first(subject, proposals.from_itself)
 
   // The strongest run keeps its days. A weaker one has to convince without them.
   var copies = List<Copied>()
-  prove every found in convincing { is_real(@registers, subject, found.0) }
-  for (proposal, _) in convincing {
+  prove every found in convincing { is_real(@registers, subject, found) }
+  for proposal in convincing {
     invariant every copied in copies {
       any source in @registers {
         source.shop == copied.source_shop
@@ -155,6 +156,15 @@ pub fn Search.copies_in(self, subject: Size) -> List<Copied> {
   }
 
   copies.sorted_by(found => found.run[0].own.date)
+}
+
+// Those of the proposals that convince.
+fn Search.strongest_first(self, subject: Size, proposals: [Proposal]) -> List<Proposal> {
+  claim every proposal in result { proposals.has(proposal) }
+
+  var convincing = proposals.filter_map(proposal => @confirm(subject, proposal))
+  convincing.sort_by(((_, verdict)) => -verdict.odds)
+  convincing.map(((proposal, _)) => proposal)
 }
 
 fn Search.confirm(self, subject: Size, proposal: Proposal) -> (Proposal, Verdict)? {
@@ -201,7 +211,7 @@ fn Search.propose_in_order(self, subject: Size, edit proposals: Proposals) {
         }
       }
 
-      proposals.add(Proposal { source: place.register, run })
+      proposals.add(subject, Proposal { source: place.register, run })
     }
   }
 }
@@ -241,7 +251,7 @@ fn Search.propose_by_date(self, subject: Size, edit proposals: Proposals) {
     for run in pairs.split_where(pair => pair.own.grams != pair.source.grams) {
       invariant are_real(@registers, subject, proposals)
 
-      proposals.add(Proposal { source, run })
+      proposals.add(subject, Proposal { source, run })
     }
   }
 }
@@ -273,14 +283,21 @@ fn could_be_copied(day: Date, source: Date, is_same_shop: Bool) -> Bool {
   if is_same_shop { source < day } else { source <= day.year_month().last_day() }
 }
 
-// Keeps one proposal for each set of the shop's rows: that with the earliest source, which is the
-// likeliest to be the original.
-type Proposals { by_rows: Map<List<Size>, Proposal> = Map() }
+type Proposals {
+  // One for each set of the shop's rows: that with the earliest source, which is the likeliest to
+  // be the original.
+  by_rows: Map<List<Size>, Proposal> = Map(),
+  // All those whose source is the shop itself. A recent source of its own gives higher odds, so one
+  // of these may convince where the earliest source doesn't.
+  from_itself: List<Proposal> = [],
+}
 
-fn Proposals.add(edit self, take proposal: Proposal) {
+fn Proposals.add(edit self, subject: Size, take proposal: Proposal) {
   claim every rows, kept in @by_rows { kept == old proposal or (old @by_rows).get(rows) == kept }
+  claim every kept in @from_itself { kept == old proposal or (old @from_itself).has(kept) }
 
   first = proposal.run.first() else return
+  if proposal.source == subject { @from_itself.push(proposal) }
   rows = proposal.run.map(pair => pair.own.row)
   if @by_rows.get(rows) is some(kept) and kept.run[0].source.date <= first.source.date { return }
   @by_rows[rows] = proposal

@@ -1,4 +1,5 @@
 import random
+import ./calendar { Calendar }
 import ./helpers { march, rice_shop }
 
 const varied: List<Int> = [412, 388, 251, 603, 477, 329, 561, 294, 518, 366]
@@ -78,6 +79,21 @@ test "two runs that overlap are both found, and share no day" {
     == ["C 2026-03-01 < A 2026-01-01 x12", "C 2026-03-13 < B 2026-01-03 x8"]
 }
 
+test "a copy of last month isn't hidden by a still earlier one" {
+  january = rice_shop("A", "2026-01-01", varied[..5] + [1])
+  february = rice_shop("A", "2026-02-01", varied[..5] + [2])
+  shop = joined(february, rice_shop("A", "2026-03-01", varied[..5] + [3]))
+  expect found([shop]) == ["A 2026-03-01 < A 2026-02-01 x5"]
+  expect found([joined(january, shop)]) == ["A 2026-03-01 < A 2026-02-01 x5"]
+}
+
+test "of three copied months, the first is cited" {
+  older =
+    joined(rice_shop("A", "2026-01-01", varied + [1]), rice_shop("A", "2026-02-01", varied + [2]))
+  expect found([joined(older, rice_shop("A", "2026-03-01", varied))])
+    == ["A 2026-03-01 < A 2026-01-01 x10"]
+}
+
 test "different grains aren't compared" {
   wheat = Register { ..rice_shop("B", "2026-03-02", varied), grain: "wheat" }
   expect found([rice_shop("A", "2026-03-02", varied), wheat]).is_empty()
@@ -120,6 +136,93 @@ test "every cited pair is real, and is cited once" (first: List<Figure>, second:
         expect pair.own.grams == pair.source.grams and pair.own.grams > 0
         expect source_shop != register.shop or pair.source.date < pair.own.date
         expect cited.add(pair.own.row)
+      }
+    }
+  }
+}
+
+// Three registers from January to April, whose pages are mostly parts of one short list of figures.
+// Some figures are round, some days are empty or closed, and the last register may be of wheat.
+fn tangled(seed: Int) -> List<Register> {
+  var rng = random.new(seed), registers = List<Register>(), row = 2
+  figures = List.filled_by(8, _ => rng.choice([0, 1, 2, 3, 4, 5, 6, 7, 8, 9, 175]) else 0)
+  for name in ["A", "B", "C"] {
+    var returns = List<Entry>()
+    for month in 1..=4 {
+      if rng.below(4) == 0 { continue }
+      var kilograms = copy figures[rng.below(3)..figures.size - rng.below(3)]
+      if rng.below(2) == 0 {
+        kilograms[rng.below(kilograms.size)] = rng.below(2) * rng.below(20)
+      }
+
+      for day in rice_shop(name, "2026-0{month}-0{1 + rng.below(2)}", kilograms).returns {
+        returns.push(Entry { ..day, row })
+        row += 1
+      }
+    }
+
+    registers.push(Register {
+      shop: name,
+      grain: if name == "C" and rng.below(2) == 0 { "wheat" } else { "rice" },
+      calendar: if rng.below(3) == 0 {
+        Calendar { weekdays: [1, 2, 3, 4, 5, 6] }
+      } else {
+        Calendar {}
+      },
+      rations: [35_000],
+      returns,
+    })
+  }
+
+  registers
+}
+
+// Every run that matches in order or date by date, found by trying each start against each other.
+fn every_run(own: [Entry], source: Register, is_same_shop: Bool) -> List<List<Pair>> {
+  others = source.returns.filter(day => day.grams > 0)
+  var lined_up = List<List<Pair>>()
+  for i in 0..own.size {
+    for j in 0..others.size {
+      size = min(own.size - i, others.size - j)
+      lined_up.push(List.filled_by(size, at => Pair { own: own[i + at], source: others[j + at] }))
+    }
+  }
+
+  for month in 1..=4 {
+    lined_up.push(own.filter(day => day.date.month == 3).flat_map(day => {
+      same_date =
+        others.filter(other => other.date.month == month and other.date.day == day.date.day)
+      same_date.map(other => Pair { own: day, source: other })
+    }))
+  }
+
+  lined_up.flat_map(pairs => {
+    pairs.split_where(pair => pair.own.grams != pair.source.grams).map(run => {
+      run.filter(pair => {
+        pair.source.date.month <= pair.own.date.month
+          and (pair.source.date < pair.own.date or not is_same_shop)
+      })
+    })
+  })
+}
+
+test "no convincing run is left out, by a search that tries everything" (seed: Int) {
+  registers = tangled(seed)
+  var search = Search.new(registers, march, Thresholds { min_run: 3 })
+  search.standard.least_odds = each(1.0, 500.0, 20_000.0)
+  for subject, register in registers {
+    recent = register.returns.filter(day => day.grams > 0 and day.date.month is 2 | 3)
+    all_matched = recent.map(day => Pair { own: day, source: day })
+    is_enough = copy_rule.judge(register, recent, all_matched, search.standard) is not none
+    expect search.can_check(subject) == is_enough
+    if not is_enough { continue }  // The report lists it as not checked.
+
+    cited = search.copies_in(subject).flat_map(copied => copied.run.map(pair => pair.own))
+    expect cited.all(day => recent.has(day))
+    for source in registers.filter(other => other.grain == register.grain) {
+      for run in every_run(recent, source, source.shop == register.shop) {
+        rest = run.filter(pair => not cited.has(pair.own))
+        expect rest.size < 3 or copy_rule.judge(register, recent, rest, search.standard) is none
       }
     }
   }
