@@ -5,6 +5,9 @@ import ./grams { kg }
 import ./register { Register }
 
 pub fn describe(register: Register, copied: Copied) -> Finding {
+  claim result.shop == register.shop, result.grain == register.grain, result.kind == :copied
+  claim result.days == copied.verdict.counted.size, result.explanations.size > 0
+
   first = copied.run[0]
   last = copied.run[copied.run.size - 1]
   is_own = copied.source_shop == register.shop

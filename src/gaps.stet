@@ -17,7 +17,13 @@ pub table Reason      | heading: Str {
 
 pub data Gap { reason: Reason, grain: Text, subject: Text }
 
+pub spec fn is_about(gap: Gap, register: Register) -> Bool {
+  gap.grain == register.grain and gap.subject.starts_with(register.shop)
+}
+
 pub fn of(register: Register, reason: Reason, detail: Str = "") -> Gap {
+  claim result.reason == reason, is_about(result, register)
+
   subject = if detail.is_empty() { register.shop } else { "{register.shop} ({detail})" }
   Gap { reason, grain: register.grain, subject }
 }

@@ -22,73 +22,232 @@ pub data Review {
   gaps: List<Gap> = [],
 }
 
+// What the checks found in one register, and what they couldn't cover.
+data Checked { findings: List<Finding> = [], gaps: List<Gap> = [] }
+
+spec fn is_about(finding: Finding, register: Register) -> Bool {
+  finding.shop == register.shop and finding.grain == register.grain
+}
+
+// Each finding names this register and has innocent explanations. With no returns, there are none.
+spec fn are_fair(findings: [Finding], register: Register, month: YearMonth) -> Bool {
+  (findings.size == 0 or has_returns(register, month)) and every finding in findings {
+    is_about(finding, register) and finding.explanations.size > 0
+  }
+}
+
+spec fn has_returns(register: Register, month: YearMonth) -> Bool {
+  any day in register.returns { day.date.year_month() == month }
+}
+
 // It's none if the month has no returns at all, since a mistyped month mustn't look like a clean
 // one.
 pub fn run(district: District, month: YearMonth, thresholds: Thresholds) -> Review? {
-  dates = district.registers.flat_map(register => register.returns_in(month).map(day => day.date))
+  claim (result is not none) == any register in district.registers { has_returns(register, month) }
+
+  // Each register has just the findings that its checks give, and all of their gaps.
+  claim if result is some(review) {
+    every at, register in district.registers {
+      spec checked = check(
+        copies.Search.new(district.registers, month, thresholds),
+        uniformity.possible_peers(district.registers, month, thresholds),
+        at,
+        review.last_day,
+      )
+      review.findings.filter(finding => is_about(finding, register)) == checked.findings
+        and every gap in checked.gaps { review.gaps.has(gap) }
+    }
+  }
+
+  claim if result is some(review) {
+    every finding in review.findings {
+      any register in district.registers { is_about(finding, register) }
+    }
+  }
+
+  dates = dates_of_returns(district.registers, month)
   last_day = try dates.max_by(date => date)
   active = district.registers.filter_map(register => {
     if register.returns_in(month).is_empty() { none } else { register.shop }
   })
 
-  var review = Review {
+  search = copies.Search.new(district.registers, month, thresholds)
+  peers = uniformity.possible_peers(district.registers, month, thresholds)
+  parts = List.filled_by(district.registers.size, at => check(search, peers, at, last_day))
+  proof joining_keeps_each_part(district.registers, parts)
+  unrecorded = district.shops_without_records.map(shop => {
+    Gap { reason: :no_returns, grain: "any grain", subject: shop }
+  })
+
+  Review {
     month,
     thresholds,
     return_count: dates.size,
     shop_count: Set.of(active).size,
     last_day,
+    findings: parts.flat_map(part => part.findings),
+    gaps: parts.flat_map(part => part.gaps) + unrecorded,
+  }
+}
+
+fn dates_of_returns(registers: [Register], month: YearMonth) -> List<Date> {
+  claim result.is_empty() == every register in registers { not has_returns(register, month) }
+
+  var dates = List<Date>()
+  for at, register in registers {
+    invariant dates.is_empty()
+      == every earlier in registers[..at] { not has_returns(earlier, month) }
+
+    dates.append(register.returns_in(month).map(day => day.date))
   }
 
-  search = copies.Search.new(district.registers, month, thresholds)
-  peers = uniformity.possible_peers(district.registers, month, thresholds)
-  for at, register in district.registers {
-    if register.returns_in(month).is_empty() {
-      review.gaps.push(gaps.of(register, :no_returns))
-      continue
+  dates
+}
+
+proof fn joining_keeps_each_part(registers: [Register], parts: [Checked]) {
+  require registers.all_distinct(register => (register.shop, register.grain))
+  require parts.size <= registers.size
+  require every at, part in parts {
+    every finding in part.findings { is_about(finding, registers[at]) }
+  }
+
+  claim every at, register in registers {
+    parts.flat_map(part => part.findings).filter(finding => is_about(finding, register))
+      == if at < parts.size { parts[at].findings } else { [] }
+  }
+
+  claim every finding in parts.flat_map(part => part.findings) {
+    any register in registers { is_about(finding, register) }
+  }
+
+  claim every part in parts {
+    every gap in part.gaps { parts.flat_map(each => each.gaps).has(gap) }
+  }
+
+  if parts.size > 0 { joining_keeps_each_part(registers, parts[..parts.size - 1]) }
+}
+
+// Runs the three checks on one of the search's registers.
+fn check(search: copies.Search, peers: [Peer], at: Size, last_day: Date) -> Checked {
+  proved require at < search.registers.size, peers.all_distinct(peer => (peer.shop, peer.grain))
+  spec own = search.registers[at]
+  spec month = search.standard.month
+  spec thresholds = search.standard.thresholds
+  claim are_fair(result.findings, own, month)
+  claim has_returns(own, month) or result.gaps == [gaps.of(own, :no_returns)]
+  claim if has_returns(own, month) {
+    spec first = check_stock(own, month)
+    spec second = check_copies(search, at)
+    spec third = check_uniformity(own, peers, month, thresholds)
+    result.findings == first.findings + second.findings + third.findings
+      and result.gaps
+        == gaps.in_returns(own, month, last_day) + first.gaps + second.gaps + third.gaps
+  }
+
+  register = search.registers[at]
+  standard = search.standard
+  if register.returns_in(standard.month).is_empty() {
+    return Checked { gaps: [gaps.of(register, :no_returns)] }
+  }
+
+  of_stock = check_stock(register, standard.month)
+  of_copies = check_copies(search, at)
+  of_spread = check_uniformity(register, peers, standard.month, standard.thresholds)
+  Checked {
+    findings: of_stock.findings + of_copies.findings + of_spread.findings,
+    gaps: gaps.in_returns(register, standard.month, last_day)
+      + of_stock.gaps
+      + of_copies.gaps
+      + of_spread.gaps,
+  }
+}
+
+fn check_stock(register: Register, month: YearMonth) -> Checked {
+  claim are_fair(result.findings, register, month)
+  claim if register.count is some(count)
+      and not stock.short_days(register, count, month).is_empty() {
+    result.findings
+      == [stock_finding.describe(register, count, stock.short_days(register, count, month))]
+  } else {
+    result.findings.is_empty()
+  }
+
+  // Every return of the month is checked, or a gap says why not.
+  claim every day in register.returns {
+    if day.date.year_month() == month
+        and (register.count is not some(count) or day.date < count.date) {
+      any gap in result.gaps {
+        gap.reason is :no_count | :late_count and gaps.is_about(gap, register)
+      }
     }
-
-    review.gaps.append(gaps.in_returns(register, month, last_day))
-    review.check_stock(register)
-    review.check_copies(register, search, at)
-    review.check_uniformity(register, peers)
   }
 
-  for shop in district.shops_without_records {
-    review.gaps.push(Gap { reason: :no_returns, grain: "any grain", subject: shop })
+  count = register.count else return Checked { gaps: [gaps.of(register, :no_count)] }
+  var checked = Checked {}
+  if register.returns_in(month).any(day => day.date < count.date) {
+    checked.gaps.push(gaps.of(register, :late_count, "{count.date}"))
   }
 
-  review
-}
-
-fn Review.check_stock(edit self, register: Register) {
-  count = register.count else {
-    @gaps.push(gaps.of(register, :no_count))
-    return
-  }
-
-  if register.returns_in(@month).any(day => day.date < count.date) {
-    @gaps.push(gaps.of(register, :late_count, "{count.date}"))
-  }
-
-  short = stock.short_days(register, count, @month)
+  short = stock.short_days(register, count, month)
   if not short.is_empty() {
-    @findings.push(stock_finding.describe(register, count, short))
+    checked.findings.push(stock_finding.describe(register, count, short))
+  }
+
+  checked
+}
+
+fn check_copies(search: copies.Search, at: Size) -> Checked {
+  proved require at < search.registers.size
+  spec own = search.registers[at]
+  claim are_fair(result.findings, own, search.standard.month)
+  claim result.findings.size == search.copies_in(at).size
+  claim every index, copied in search.copies_in(at) {
+    result.findings[index] == copy_finding.describe(own, copied)
+  }
+
+  claim search.can_check(at) or result.gaps == [gaps.of(own, :too_few_figures)]
+
+  register = search.registers[at]
+  found = search.copies_in(at)
+  prove if found.size > 0 { has_returns(register, search.standard.month) } by {
+    prove copies.has_enough_figures(register, found[0], search.standard)
+    prove every pair in found[0].run { register.returns.has(pair.own) }
+    prove every pair in found[0].verdict.counted { register.returns.has(pair.own) }
+  }
+
+  Checked {
+    findings: found.map(copied => copy_finding.describe(register, copied)),
+    gaps: if search.can_check(at) { [] } else { [gaps.of(register, :too_few_figures)] },
   }
 }
 
-fn Review.check_copies(edit self, register: Register, search: copies.Search, at: Size) {
-  if not search.can_check(at) { @gaps.push(gaps.of(register, :too_few_figures)) }
-  for copied in search.copies_in(at) { @findings.push(copy_finding.describe(register, copied)) }
-}
-
-fn Review.check_uniformity(edit self, register: Register, peers: [Peer]) {
+fn check_uniformity(
+  register: Register,
+  peers: [Peer],
+  month: YearMonth,
+  thresholds: Thresholds,
+) -> Checked {
   proved require peers.all_distinct(peer => (peer.shop, peer.grain))
+  spec outcome = uniformity.assess(register, peers, month, thresholds)
+  claim are_fair(result.findings, register, month)
+  claim if outcome is :uniform(warning) {
+    result.findings == [uniformity_finding.describe(register, warning)]
+  } else {
+    result.findings.is_empty()
+  }
 
-  match uniformity.assess(register, peers, @month, @thresholds) {
-    :usual => {}
-    :uniform(warning) => @findings.push(uniformity_finding.describe(register, warning))
-    :too_few_days => @gaps.push(gaps.of(register, :too_few_days))
-    :mostly_standard => @gaps.push(gaps.of(register, :mostly_standard))
-    :too_few_peers => @gaps.push(gaps.of(register, :too_few_peers))
+  claim match outcome {
+    :usual | :uniform(_) => result.gaps.is_empty()
+    :too_few_days => result.gaps == [gaps.of(register, :too_few_days)]
+    :mostly_standard => result.gaps == [gaps.of(register, :mostly_standard)]
+    :too_few_peers => result.gaps == [gaps.of(register, :too_few_peers)]
+  }
+
+  match uniformity.assess(register, peers, month, thresholds) {
+    :usual => Checked {}
+    :uniform(warning) => Checked { findings: [uniformity_finding.describe(register, warning)] }
+    :too_few_days => Checked { gaps: [gaps.of(register, :too_few_days)] }
+    :mostly_standard => Checked { gaps: [gaps.of(register, :mostly_standard)] }
+    :too_few_peers => Checked { gaps: [gaps.of(register, :too_few_peers)] }
   }
 }

@@ -13,7 +13,7 @@ pub fn describe(register: Register, count: Entry, short: [Entry]) -> Finding {
   }
 
   claim result.shop == register.shop, result.grain == register.grain, result.days == short.size
-  claim result.kind is :shortfall | :brief_shortfall
+  claim result.kind is :shortfall | :brief_shortfall, result.explanations.size > 0
   claim (result.kind == :shortfall)
     == any day in short { stock.is_short(register, count, register.deliveries, day) }
 

@@ -8,6 +8,9 @@ import ./variation { Variation }
 const peers_shown = 5
 
 pub fn describe(register: Register, warning: Warning) -> Finding {
+  claim result.shop == register.shop, result.grain == register.grain, result.kind == :uniform
+  claim result.days == warning.own.days.size, result.explanations.size > 0
+
   own = warning.own
   peers = warning.peers.sorted_by(peer => peer.variation.spread())
   middle = (peers.size - 1) / 2
