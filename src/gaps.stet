@@ -30,6 +30,18 @@ pub fn of(register: Register, reason: Reason, detail: Str = "") -> Gap {
 
 // Where a register's returns and its calendar disagree, up to `last_day` of the month.
 pub fn in_returns(register: Register, month: YearMonth, last_day: Date) -> List<Gap> {
+  claim every gap in result { is_about(gap, register) }
+  claim result.any(gap => gap.reason == :missing_days)
+    == any date in month.first_day().through(last_day) {
+      register.calendar.is_open(date)
+        and not register.returns_in(month).any(day => day.date == date)
+    }
+
+  claim result.any(gap => gap.reason == :issued_while_closed)
+    == any day in register.returns_in(month) {
+      day.grams > 0 and not register.calendar.is_open(day.date)
+    }
+
   returns = register.returns_in(month)
   missing = month.first_day().through(last_day).count(date => {
     register.calendar.is_open(date) and not returns.any(day => day.date == date)

@@ -171,6 +171,26 @@ pub fn assess(
   }
 }
 
+// Closed days and standard figures never bring a warning on: a shop that's named would also be
+// named if it had never filed them.
+pub proof fn exempt_days_never_hurt(
+  register: Register,
+  without: Register,
+  others: [Peer],
+  month: YearMonth,
+  thresholds: Thresholds,
+) {
+  require others.all_distinct(peer => (peer.shop, peer.grain))
+  require without == Register { ..register, returns: without.returns }
+  require without.returns == unexplained(register, month, thresholds)
+  claim if assess(register, others, month, thresholds) is :uniform(_) {
+    assess(without, others, month, thresholds) is :uniform(_)
+  }
+
+  prove observed(without, month) == without.returns
+  prove unexplained(without, month, thresholds) == without.returns
+}
+
 fn is_comparable(register: Register, own: Variation, peer: Peer, thresholds: Thresholds) -> Bool {
   peer.shop != register.shop
     and peer.grain == register.grain
