@@ -6,6 +6,8 @@ const varied: List<Int> = [412, 388, 251, 603, 477, 329, 561, 294, 518, 366]
 
 // Each copy that's found, as its shop and first day, its source and first day, and its length.
 fn found(registers: [Register]) -> List<Text> {
+  proved require registers.all_distinct(register => (register.shop, register.grain))
+
   search = Search.new(registers, march, Thresholds {})
   var lines = List<Text>()
   for subject, register in registers {

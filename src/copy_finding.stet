@@ -5,6 +5,7 @@ import ./grams { kg }
 import ./register { Register }
 
 pub fn describe(register: Register, copied: Copied) -> Finding {
+  require not copied.run.is_empty()
   claim result.shop == register.shop, result.grain == register.grain, result.kind == :copied
   claim result.days == copied.verdict.counted.size, result.explanations.size > 0
 

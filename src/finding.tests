@@ -14,3 +14,16 @@ test "more scattered rows than a month has are cited by their ends" {
   expect cite_rows(List.filled_by(32, at => 2 + at * 2))
     == "its 32 rows of returns.csv between 2 and 64"
 }
+
+type Row = Int where 2 <= it <= 32
+
+test "a citation names just the rows that it was given" (first: Row, others: List<Row>) {
+  rows = Set.of([first] + others).keys()
+  var named = List<Int>()
+  for range in cite_rows(rows.map(row => Size(row))).words().list()[2..] {
+    ends = range.trim_suffix(",").split('-').map(end => end.to_int() else panic("not a row"))
+    for row in ends[0]..=ends[ends.size - 1] { named.push(row) }
+  }
+
+  expect named == rows.sorted().map(row => Int(row))
+}

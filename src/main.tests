@@ -141,11 +141,32 @@ test "a copied run is shown beside its source, with the days that don't count" w
   })
 }
 
-// A's figures are steady, and those of the seven other shops aren't.
-fn write_steady_shop() {
+test "a copy's explanations depend on whose figures it matches, and when" with scenarios {
+  with_district(() => {
+    figures = [412, 388, 251, 603, 477, 329, 561, 294]
+    march = header + rows("A", "2026-03-02", figures)
+    write_file("d/shops.csv", "shop,open_days\nA,Mon-Sun\nB,Mon-Sun\n")
+    write_file("d/stock.csv", header)
+
+    write_file("d/returns.csv", march + rows("A", "2026-01-05", figures))
+    expect says(check_march(), "match the shop's own from 2026-01-05 to 2026-01-12")
+    expect says(check_march(), "- An old sheet may have been sent or typed in again.")
+
+    write_file("d/returns.csv", march + rows("B", "2026-03-10", figures))
+    expect says(check_march(), "1 A copied run 2 B copied run")
+    expect says(check_march(), "- This shop's figures may be the originals.")
+
+    write_file("d/returns.csv", march + rows("B", "2026-02-10", figures))
+    expect says(check_march(), "1 A copied run 1. A")
+    expect not says(check_march(), "may be the originals")
+  })
+}
+
+// A's figures are steady, and those of the other shops aren't.
+fn write_steady_shop(others: Int = 7) {
   var shops = "shop,open_days\nA,Mon-Sun\n"
   var returns = header + rows("A", "2026-03-01", List.filled_by(12, at => 400 + at % 2 * 2))
-  for number in 1..=7 {
+  for number in 1..=others {
     shops.add("P{number},Mon-Sun\n")
     returns.add(
       rows("P{number}", "2026-03-01", List.filled_by(12, at => 400 + at % 2 * number * 40))
@@ -171,6 +192,10 @@ test "uniform figures are shown beside those of similar shops" with scenarios {
     expect says(result, "Rank Shop Reasons 1 A uniform figures 1. A rice: uniform figures")
     expect says(check_march("--min-peers 8"), "too few similar shops: rice: A, P1")
     expect check_march(each("--min-days 13", "--min-peers 8")).exit_code == 0
+
+    expect says(result, "The most typical of those shops are shown.")
+    write_steady_shop(5)
+    expect says(check_march(), "a share of the median. Shop Days")
   })
 }
 

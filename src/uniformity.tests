@@ -15,6 +15,8 @@ fn copies_of(register: Register, count: Size) -> List<Register> {
 fn five_peers() -> List<Register> { copies_of(shop("P", around(400, 100)), 5) }
 
 fn outcome(subject: Register, others: [Register] = five_peers()) -> Outcome {
+  proved require ([subject] + others).all_distinct(register => (register.shop, register.grain))
+
   assess(subject, possible_peers([subject] + others, march, Thresholds {}), march, Thresholds {})
 }
 

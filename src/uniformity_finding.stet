@@ -8,6 +8,7 @@ import ./variation { Variation }
 const peers_shown = 5
 
 pub fn describe(register: Register, warning: Warning) -> Finding {
+  require not warning.peers.is_empty(), not warning.own.days.is_empty()
   claim result.shop == register.shop, result.grain == register.grain, result.kind == :uniform
   claim result.days == warning.own.days.size, result.explanations.size > 0
 
