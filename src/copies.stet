@@ -136,7 +136,6 @@ pub fn Search.copies_in(self, subject: Size) -> List<Copied> {
 
   // The strongest run keeps its days. A weaker one has to convince without them.
   var copies = List<Copied>()
-  prove every found in convincing { is_real(@registers, subject, found) }
   for proposal in convincing {
     invariant every copied in copies {
       any source in @registers {
@@ -190,8 +189,6 @@ fn Search.propose_in_order(self, subject: Size, edit proposals: Proposals) {
 
     places = @triples.get(triple(own, start)) else panic("every triple is indexed")
     for place in places {
-      invariant are_real(@registers, subject, proposals)
-
       if @registers[place.register].grain != @registers[subject].grain { continue }
       source = @figures[place.register]
       is_continuation =
@@ -229,8 +226,6 @@ fn Search.propose_by_date(self, subject: Size, edit proposals: Proposals) {
 
     places = @by_day_of_month.get((day.date.day, day.grams)) else panic("every figure is indexed")
     for place in places {
-      invariant every key, _ in matches { @could_be_source(subject, key.0, key.1) }
-
       other = @figures[place.register][place.at]
       if @registers[place.register].grain == @registers[subject].grain
           and could_be_copied(day.date, other.date, is_same_shop: place.register == subject) {
@@ -249,8 +244,6 @@ fn Search.propose_by_date(self, subject: Size, edit proposals: Proposals) {
     })
 
     for run in pairs.split_where(pair => pair.own.grams != pair.source.grams) {
-      invariant are_real(@registers, subject, proposals)
-
       proposals.add(subject, Proposal { source, run })
     }
   }

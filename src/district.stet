@@ -240,8 +240,10 @@ fn Draft.finish(self) -> Register {
   deliveries = @deliveries.sorted_by(delivery => delivery.date)
   returns = @returns.sorted_by(day => day.date)
 
-  // These show that Register's own tests of the order never fail.
+  // This step and the next show that Register's own tests of the order never fail.
   prove every i in 1..deliveries.size { deliveries[i - 1].date <= deliveries[i].date }
+
+  // The returns' dates are all different, so sorting puts each strictly after the last.
   prove every i in 1..returns.size { returns[i - 1].date < returns[i].date }
   Register { ..@register, deliveries, returns }
 }
@@ -254,8 +256,6 @@ fn repeated_returns(returns: [Entry]) -> List<Text> {
     invariant every date: Date {
       first_rows.has(date) == returns[..at].any(day => day.date == date)
     }
-
-    invariant problems.is_empty() == returns[..at].all_distinct(day => day.date)
 
     if first_rows.get(day.date) is some(first) {
       message = "row {first} already has a return for this shop, grain and date"

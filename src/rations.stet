@@ -19,10 +19,6 @@ fn common_step(rations: [Ration]) -> Grams {
   var step: Grams = 0
   for at, ration in rations {
     invariant (step == 0) == (at == 0)
-    invariant every earlier in rations[..at] { earlier % step == 0 }
-    invariant every unit: Ration {
-      if divides_all(unit, rations) { step % unit == 0 }
-    }
 
     step = step.gcd(ration)
   }
@@ -52,17 +48,6 @@ pub proof fn nothing_else_is_explained(
 ) {
   require explain(rations, batch, grams), divides_all(unit, rations)
   claim rations.size > 0 and grams % (unit * batch) == 0
-
-  step = common_step(rations)
-  multiple_of_batches(grams, step, unit, batch)
-}
-
-proof fn multiple_of_batches(grams: Int, step: Int, unit: Int, batch: Int) {
-  require grams >= 0, step > 0, unit > 0, batch > 0
-  require grams % step == 0, grams / step % batch == 0, step % unit == 0
-  claim grams % (unit * batch) == 0
-
-  prove grams == (grams / step / batch * (step / unit)) * (unit * batch)
 }
 
 pub data Handout { ration: Ration, batches: Size }

@@ -79,6 +79,13 @@ pub fn run(district: District, month: YearMonth, thresholds: Thresholds) -> Revi
     Gap { reason: :no_returns, grain: "any grain", subject: shop }
   })
 
+  all_gaps = parts.flat_map(part => part.gaps) + unrecorded
+
+  // Without this step, the claim about gaps needs a long search.
+  prove every part in parts {
+    every gap in part.gaps { all_gaps.has(gap) }
+  }
+
   Review {
     month,
     thresholds,
@@ -86,7 +93,7 @@ pub fn run(district: District, month: YearMonth, thresholds: Thresholds) -> Revi
     shop_count: Set.of(active).size,
     last_day,
     findings: parts.flat_map(part => part.findings),
-    gaps: parts.flat_map(part => part.gaps) + unrecorded,
+    gaps: all_gaps,
   }
 }
 
@@ -94,10 +101,7 @@ fn dates_of_returns(registers: [Register], month: YearMonth) -> List<Date> {
   claim result.is_empty() == every register in registers { not has_returns(register, month) }
 
   var dates = List<Date>()
-  for at, register in registers {
-    invariant dates.is_empty()
-      == every earlier in registers[..at] { not has_returns(earlier, month) }
-
+  for register in registers {
     dates.append(register.returns_in(month).map(day => day.date))
   }
 
@@ -209,11 +213,7 @@ fn check_copies(search: copies.Search, at: Size) -> Checked {
 
   register = search.registers[at]
   found = search.copies_in(at)
-  prove if found.size > 0 { has_returns(register, search.standard.month) } by {
-    prove copies.has_enough_figures(register, found[0], search.standard)
-    prove every pair in found[0].run { register.returns.has(pair.own) }
-    prove every pair in found[0].verdict.counted { register.returns.has(pair.own) }
-  }
+  prove if found.size > 0 { has_returns(register, search.standard.month) }
 
   Checked {
     findings: found.map(copied => copy_finding.describe(register, copied)),

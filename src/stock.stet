@@ -132,19 +132,9 @@ pub fn late_deliveries(register: Register, count: Entry, short: [Entry]) -> List
     prove every delivery in register.deliveries {
       if 1 <= time.days_between(day.date, delivery.date) <= 7 { late.has(delivery) }
     }
-
-    the_week_is_all_there(register, late, day)
   }
 
   late
-}
-
-proof fn the_week_is_all_there(register: Register, late: [Entry], day: Entry) {
-  require every delivery in register.deliveries {
-    if 1 <= time.days_between(day.date, delivery.date) <= 7 { late.has(delivery) }
-  }
-
-  claim in_next_week(register, late, day) == in_next_week(register, register.deliveries, day)
 }
 
 fn is_covered_soon(register: Register, count: Entry, day: Entry) -> Bool {

@@ -33,10 +33,12 @@ proof fn sorted_weights_are_ranked(days: [Entry], weights: [Grams], rank: Int) {
 
   grams = weights[rank]
   prove weights[rank..].count(weight => weight < grams) == 0
-  prove weights.count(weight => weight < grams) <= rank
   prove weights[..rank + 1].count(weight => weight <= grams) == rank + 1
-  prove weights.count(weight => weight <= grams) > rank
+
+  // Sorting doesn't change a count, so what holds of the weights holds of the days.
   prove days.count(day => day.grams < grams) == weights.count(weight => weight < grams)
+
+  // Likewise with the days that weigh the same.
   prove days.count(day => day.grams <= grams) == weights.count(weight => weight <= grams)
 }
 
