@@ -12,6 +12,9 @@
    says it issued has left the shop. They're exempt only as signs of copying or uniformity.
 3. **The spec gives no thresholds and no file formats.** Those in README.md are my choice, and
    haven't been tried on a real district's returns.
+4. **Should next month's delivery soften a shortfall?** Here it does. A shop that's 35 kg short on the
+   31st gets the milder finding if its usual delivery is dated the 1st, though the grain may really be
+   missing.
 
 ## Rules that must always hold
 
@@ -42,11 +45,14 @@
 - With several rations, "made up of rations" means a multiple of their greatest common divisor, which
   errs on the shop's side.
 - A copied run may begin in the month before, but has to have a counted figure in the month reviewed.
-  Its source is the same grain, and is never from a later month. Of equal sources, the earliest is cited.
+  Its source is the same grain, and is never from a later month. Of equal sources, the earliest is cited,
+  unless only a later one of the shop's own makes the run unlikely enough.
 - Two shops that match within one month are both named, since either may hold the originals.
 - A run has to be so unlikely that, by a rough estimate, chance would give the district one in a
   hundred reviews.
 - A shop isn't called uniform unless its figures are steady both with and without the exempt ones.
+- A similar shop's spread is measured on all of its open days, round figures included.
+- The 7-day rule looks only at the short days of the month reviewed.
 - Shops are ranked by points, with each kind of finding counted once: 3 for issues that exceed stock,
   3 for a copied run, 2 for uniform figures and 1 for issues ahead of a delivery. Ties go by the number
   of days in question, and then by name.

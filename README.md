@@ -51,21 +51,61 @@ that's issued only by the household. NOTES.md has the open questions, and the fi
 
 ## What's proved, and what's tested
 
-Proved, of the records once they've been read:
+The proofs run from a row's cells to the ranked list of findings. They cover the runs that finish:
+that the program never panics is only tested.
 
-- Stock is exactly the count plus deliveries less issues, and no gram is lost from one day to another.
-- A day of the month, from the count on, is short if and only if it issues grain and the issues so far
-  exceed what was received. Entering a missing delivery never makes a new day short.
-- Any mix of a grain's rations in whole batches is recognized as round.
-- Every figure that's counted in a copied run equals its source, and is neither round nor from a closed
-  or empty day. At least `--min-run` of them are different.
-- A uniformity warning rests on at least `--min-days` of the shop's returns for the month, none of them
-  closed, empty, round or whole household rations. It has at least `--min-peers` similar shops, and
-  most of them have over four times its spread.
+**Reading**
 
-Only tested: reading the files, that copies and uniform shops are found at all, the odds of a chance
-match, measuring the spread, gathering the similar shops' figures, the 7-day rule, the ranking, and the
-report's words and row numbers.
+- Proved: each count, delivery and return that's accepted is in the register of its own shop and grain
+  once, with its date, grams and row number, and a register holds nothing else. No shop has two
+  registers for a grain. Deliveries and returns are in order of date, with at most one return a day.
+- Proved: such a row is refused only for a bad cell, or for being a second count or a second return.
+- Only tested: that every row of each file is handed over for reading, that a bad one stops the run,
+  how names are matched, and the opening days, group and rations that a register is given.
+
+**Stock**
+
+- Proved: stock is exactly the count plus deliveries less issues, and no gram is lost from one day to
+  another. A day of the month, from the count on, is short if and only if it issues grain and the
+  issues so far exceed what was received. Entering a missing delivery never makes a new day short.
+- Proved: a shortfall is the milder kind if and only if deliveries dated in the next 7 days would cover
+  each short day. No day of the month would then be short, had the deliveries that are picked out come
+  a week sooner.
+
+**Closed days and round figures**
+
+- Proved: a shop is open on just its weekdays that are in no closure. Any mix of a grain's rations in
+  whole batches is round, and a round figure is always whole batches of the rations' common unit.
+
+**Copied runs**
+
+- Proved: every figure in a reported run is one of the shop's returns, and equals a real return of the
+  source that's named. That one is of the same grain and from no later month, and is earlier if it's
+  the shop's own.
+- Proved: no figure that counts is round or from a closed or empty day. At least `--min-run` of them
+  are different, and one is in the month. A run that's judged is let off only for too few such figures,
+  for none in the month or for low odds.
+- Only tested: the odds, that no return is in two runs, and that the search puts every run up to be
+  judged. A test compares it with a search that tries every pair of starts.
+
+**Uniform figures**
+
+- Proved: a shop is named if and only if it has `--min-days` different days in the month that aren't
+  closed, empty, round or whole household rations, there are `--min-peers` different similar shops, and
+  its spread is under a quarter of most of theirs, both with and without its exempt figures. So its
+  exempt days never bring a warning on.
+- Proved: the similar shops' figures are their own open days of the month. Low, median and high are
+  the figures at the right ranks, and spreads are compared with nothing rounded.
+
+**The review**
+
+- Proved: the findings are just what those three checks give, each under its own shop and grain and
+  with innocent explanations. If a register can't be checked for stock, copying or uniformity, the
+  review has a gap that says why.
+- Proved: ranking lists each shop that has findings once, with all of its own, in order of points, days
+  and name.
+- Only tested: the report's words and tables, the rows that they cite, that it prints every finding and
+  gap, the listing of shops with no records, which day is the month's last, and the exit codes.
 
 One test makes up a year of 2,000 shops, with 1.25 million returns, and expects just its six planted
 shops to be named. The program takes about 7 seconds and 270 MB on that. Time grows with the square of
