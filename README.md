@@ -61,7 +61,7 @@ that the program never panics is only tested.
   registers for a grain. Deliveries and returns are in order of date, with at most one return a day.
 - Proved: such a row is refused only for a bad cell, or for being a second count or a second return.
 - Only tested: that every row of each file is handed over for reading, that a bad one stops the run,
-  how names are matched, and the opening days, group and rations that a register is given.
+  how cells are trimmed and names matched, and each register's opening days, group and rations.
 
 **Stock**
 
@@ -85,8 +85,9 @@ that the program never panics is only tested.
 - Proved: no figure that counts is round or from a closed or empty day. At least `--min-run` of them
   are different, and one is in the month. A run that's judged is let off only for too few such figures,
   for none in the month or for low odds.
-- Only tested: the odds, that no return is in two runs, and that the search puts every run up to be
-  judged. A test compares it with a search that tries every pair of starts.
+- Only tested: the odds, which months are searched, which registers have too few figures to search,
+  that no return is in two runs, and that the search finds and reports every run that would convince.
+  A test compares it with a search that tries every pair of starts.
 
 **Uniform figures**
 

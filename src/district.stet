@@ -212,7 +212,9 @@ fn Loader.open_draft(edit self, row: csv.Reader) -> (Text, Text) {
 
 // Fails if there were problems with the rows, or if a day has two returns.
 fn Loader.finish(self, earlier_problems: [Text]) -> District {
-  claim if not earlier_problems.is_empty() { fails }
+  claim succeeds
+    == (earlier_problems.is_empty()
+      and every _, draft in @drafts { draft.returns.all_distinct(day => day.date) })
   claim if succeeds { result.rows == @rows }
 
   var drafts = @drafts.values()

@@ -26,7 +26,11 @@ fn Suspect.points(self) -> Int {
   @kinds().sum(kind => kind.points)
 }
 
-fn Suspect.days(self) -> Int { @findings.sum(finding => finding.days) }
+fn Suspect.days(self) -> Int {
+  claim result == @findings.sum(finding => finding.days)
+
+  @findings.sum(finding => finding.days)
+}
 
 // A kind counts once, since one cause often shows in several grains or runs, and different signs
 // that agree say more than one sign repeated. Ties go to the shop with more days in question.
