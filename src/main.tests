@@ -68,6 +68,22 @@ test "gaps in the records are listed, and count against nobody" with scenarios {
   })
 }
 
+test "stock that's carried over days with no return isn't passed as checked" with scenarios {
+  with_district(() => {
+    // Whatever A issued in February is still in its stock on paper.
+    write_file("d/stock.csv", header + "A,rice,2026-02-01,0\n")
+    write_file("d/deliveries.csv", header + "A,rice,2026-02-02,3000\n")
+    write_file("d/closures.csv", "shop,from,to\nA,2026-02-09,2026-02-15\n")
+    result = check_march()
+    expect result.exit_code == 0
+    expect says(
+      result,
+      "Stock may be overstated, as open days between the count and the month have no return: "
+        + "rice: A (18 days from 2026-02-02)",
+    )
+  })
+}
+
 test "a shortfall is shown with its arithmetic and its rows" with scenarios {
   with_district(() => {
     write_file("d/stock.csv", header + "A,rice,2026-03-01,149.999\n")
