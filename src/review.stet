@@ -186,6 +186,17 @@ fn check_stock(register: Register, month: YearMonth) -> Checked {
     }
   }
 
+  // Stock is passed as fully checked just when it rests on a count and a return for every open day
+  // from then until the month.
+  claim result.gaps.is_empty()
+    == (register.count is some(count)
+      and not register.returns.any(day => day.date.year_month() == month and day.date < count.date)
+      and every date: Date {
+        if count.date <= date < month.first_day() and register.calendar.is_open(date) {
+          register.returns.any(day => day.date == date)
+        }
+      })
+
   count = register.count else return Checked { gaps: [gaps.of(register, :no_count)] }
   var checked = Checked {}
   if register.returns_in(month).any(day => day.date < count.date) {
