@@ -39,7 +39,8 @@
 - A shortfall is never reset. It's reported again in later months, on any day that it leaves short,
   until the records are corrected or a newer count replaces the old one.
 - An open day with no return is taken as nothing issued, and is listed, up to the last day of the
-  month on which any shop has a return.
+  month on which any shop has a return. Those between the count and the month are listed apart, since
+  they leave the stock overstated.
 - A return of 0 is treated as a closed day. Grain issued on a closed day counts toward stock, and is
   listed.
 - With several rations, "made up of rations" means a multiple of their greatest common divisor, which

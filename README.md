@@ -30,7 +30,7 @@ too. Dates are written as 2026-03-31, and weights in kilograms with up to three 
 | entitlements.csv | grain, kg, per | Every standard ration. `per` is `household`, the default, or `person`. |
 | stock.csv | shop, grain, date, kg | One count for each shop and grain, as of the start of that day. |
 | deliveries.csv | shop, grain, date, kg | Every delivery since the count. |
-| returns.csv | shop, grain, date, kg | One total a day. Keep earlier months in, to find copies of them. |
+| returns.csv | shop, grain, date, kg | One total a day, for every day since the count. Keep still earlier months in, to find copies of them. |
 
 ## The checks
 

@@ -9,6 +9,7 @@ pub table Reason      | heading: Str {
   issued_while_closed | "Issues on closed days, counted toward stock only"
   no_count            | "Stock not checked, as there's no count in stock.csv"
   late_count          | "Stock not checked before the count in stock.csv"
+  missing_since_count | "Stock may be overstated, as open days between the count and the month have no return"
   too_few_figures     | "Copying not checked, as too few different figures aren't round"
   too_few_days        | "Uniformity not checked, as there are too few open days"
   mostly_standard     | "Uniformity not checked, as entitlements explain most figures"
@@ -33,8 +34,7 @@ pub fn in_returns(register: Register, month: YearMonth, last_day: Date) -> List<
   claim every gap in result { is_about(gap, register) }
   claim result.any(gap => gap.reason == :missing_days)
     == any date in month.first_day().through(last_day) {
-      register.calendar.is_open(date)
-        and not register.returns_in(month).any(day => day.date == date)
+      register.calendar.is_open(date) and not register.returns.any(day => day.date == date)
     }
 
   claim result.any(gap => gap.reason == :issued_while_closed)
@@ -42,12 +42,9 @@ pub fn in_returns(register: Register, month: YearMonth, last_day: Date) -> List<
       day.grams > 0 and not register.calendar.is_open(day.date)
     }
 
-  returns = register.returns_in(month)
-  missing = month.first_day().through(last_day).count(date => {
-    register.calendar.is_open(date) and not returns.any(day => day.date == date)
-  })
-
-  while_closed = returns.filter(day => day.grams > 0 and not register.calendar.is_open(day.date))
+  missing = register.missing_days(month.first_day(), last_day).size
+  while_closed = register.returns_in(month)
+    .filter(day => day.grams > 0 and not register.calendar.is_open(day.date))
 
   var gaps = List<Gap>()
   if missing > 0 {

@@ -29,6 +29,19 @@ pub fn Register.returns_in(self, month: YearMonth) -> List<Entry> {
   @returns.filter(day => day.date.year_month() == month)
 }
 
+// The open days from one date through another that have no return.
+pub fn Register.missing_days(self, first: Date, last: Date) -> List<Date> {
+  claim every date: Date {
+    result.has(date)
+      == (first <= date <= last
+        and @calendar.is_open(date)
+        and not @returns.any(day => day.date == date))
+  }
+
+  filed = Set.of(@returns.map(day => day.date))
+  first.through(last).filter(date => not filed.has(date) and @calendar.is_open(date))
+}
+
 pub spec fn is_in_order(days: [Entry]) -> Bool {
   every j in 0..days.size {
     every i in 0..j { days[i].date < days[j].date }

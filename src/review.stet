@@ -203,6 +203,14 @@ fn check_stock(register: Register, month: YearMonth) -> Checked {
     checked.gaps.push(gaps.of(register, :late_count, "{count.date}"))
   }
 
+  // Whatever was issued on these days is still in stock on paper, and can hide a shortfall.
+  missing =
+    register.missing_days(count.date, month.first_day()).filter(date => date < month.first_day())
+  if missing.first() is some(first) {
+    detail = "{missing.size.with_noun("day", "days")} from {first}"
+    checked.gaps.push(gaps.of(register, :missing_since_count, detail))
+  }
+
   short = stock.short_days(register, count, month)
   if not short.is_empty() {
     checked.findings.push(stock_finding.describe(register, count, short))
