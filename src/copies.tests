@@ -96,6 +96,14 @@ test "of three copied months, the first is cited" {
     == ["A 2026-03-01 < A 2026-01-01 x10"]
 }
 
+test "last month's figures don't make a month with too few of its own count as checked" {
+  copied = [412, 350, 388, 175, 251, 700, 603, 525]
+  older = joined(rice_shop("A", "2026-01-01", copied), rice_shop("A", "2026-02-01", page(0)))
+  registers = [joined(older, rice_shop("A", "2026-03-01", copied))]
+  expect found(registers).is_empty()
+  expect not Search.new(registers, march, Thresholds {}).can_check(0)
+}
+
 test "different grains aren't compared" {
   wheat = Register { ..rice_shop("B", "2026-03-02", varied), grain: "wheat" }
   expect found([rice_shop("A", "2026-03-02", varied), wheat]).is_empty()
