@@ -151,6 +151,29 @@ test "every cited pair is real, and is cited once" (first: List<Figure>, second:
   }
 }
 
+type Page = List<u8> where it.size <= 28
+
+// Figures from a few values, some of them round or 0, so that many pages have too little to go on.
+fn drawn_shop(name: Str, first_day: Str, drawn: Page, values: Int) -> Register {
+  rice_shop(name, first_day, drawn.map(value => 35 * (Int(value) % values)))
+}
+
+test "a month that's copied whole is named, or is listed as not checked" (
+  last_month: Page,
+  this_month: Page,
+) {
+  values = each(6, 9, 256)
+  source = drawn_shop(each("A", "B"), "2026-01-01", this_month, values)
+  own = joined(
+    drawn_shop("A", "2026-02-01", last_month, 256),
+    drawn_shop("A", "2026-03-01", this_month, values),
+  )
+
+  registers: List<Register> = if source.shop == "A" { [joined(source, own)] } else { [own, source] }
+  search = Search.new(registers, march, Thresholds {})
+  expect not search.can_check(0) or not search.copies_in(0).is_empty()
+}
+
 // Three registers from January to April, whose pages are mostly parts of one short list of figures.
 // Some figures are round, some days are empty or closed, and the last register may be of wheat.
 fn tangled(seed: Int) -> List<Register> {
