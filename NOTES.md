@@ -48,6 +48,8 @@
 - A copied run may begin in the month before, but has to have a counted figure in the month reviewed.
   Its source is the same grain, and is never from a later month. Of equal sources, the earliest is cited,
   unless only a later one of the shop's own makes the run unlikely enough.
+- A register is listed under "Copying may be missed" if a copy of its whole month wouldn't be enough to
+  name it. It's still searched for a run that began in the month before.
 - Two shops that match within one month are both named, since either may hold the originals.
 - A run has to be so unlikely that, by a rough estimate, chance would give the district one in a
   hundred reviews.

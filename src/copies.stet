@@ -107,9 +107,15 @@ fn triple(days: [Entry], at: Size) -> (Grams, Grams, Grams) {
   (days[at].grams, days[at + 1].grams, days[at + 2].grams)
 }
 
-// Whether a register has enough to go on: it would be named if every one of its figures matched.
+// Whether the month has enough to go on: the shop would be named if it had copied the whole page.
+// If not, a run that began in the month before may still be found.
 pub fn Search.can_check(self, subject: Size) -> Bool {
-  run = @recent(subject).map(day => Pair { own: day, source: day })
+  @would_convince(subject, @page(subject, @standard.month))
+}
+
+// Whether it would be a sign of copying if all these figures of the register's matched.
+fn Search.would_convince(self, subject: Size, days: [Entry]) -> Bool {
+  run = days.map(day => Pair { own: day, source: day })
   @confirm(subject, Proposal { source: subject, run }) is not none
 }
 
@@ -126,7 +132,7 @@ pub fn Search.copies_in(self, subject: Size) -> List<Copied> {
   claim every copied in result { has_enough_figures(@registers[subject], copied, @standard) }
 
   // A shop that issues the same every day matches thousands of places, and none could count.
-  if not @can_check(subject) { return [] }
+  if not @would_convince(subject, @recent(subject)) { return [] }
 
   var proposals = Proposals {}
   @propose_in_order(subject, edit proposals)

@@ -246,9 +246,15 @@ test "no convincing run is left out, by a search that tries everything" (seed: I
   for subject, register in registers {
     recent = register.returns.filter(day => day.grams > 0 and day.date.month is 2 | 3)
     all_matched = recent.map(day => Pair { own: day, source: day })
-    is_enough = copy_rule.judge(register, recent, all_matched, search.standard) is not none
-    expect search.can_check(subject) == is_enough
-    if not is_enough { continue }  // The report lists it as not checked.
+    march_matched = all_matched.filter(pair => pair.own.date.month == 3)
+    expect search.can_check(subject)
+      == (copy_rule.judge(register, recent, march_matched, search.standard) is not none)
+
+    // It isn't searched, and the report lists it.
+    if copy_rule.judge(register, recent, all_matched, search.standard) is none {
+      expect not search.can_check(subject)
+      continue
+    }
 
     cited = search.copies_in(subject).flat_map(copied => copied.run.map(pair => pair.own))
     expect cited.all(day => recent.has(day))

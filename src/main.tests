@@ -38,7 +38,7 @@ test "a month with nothing wrong exits with 0" with scenarios {
 
     Limits of this review, which don't count against any shop
 
-      Copying not checked, as too few different figures aren't round:
+      Copying may be missed, as the month has too few different figures that count:
         rice: A
 
       Uniformity not checked, as there are too few open days:
