@@ -157,6 +157,19 @@ test "a copied run is shown beside its source, with the days that don't count" w
   })
 }
 
+test "hundreds of kilograms aren't held against a shop whose ration is 25 kg" with scenarios {
+  with_district(() => {
+    figures = [100, 300, 200, 600, 400, 800, 700, 900]
+    write_file("d/entitlements.csv", "grain,kg\nrice,25\n")
+    write_file("d/stock.csv", header)
+    write_file(
+      "d/returns.csv",
+      header + rows("A", "2026-02-02", figures) + rows("A", "2026-03-02", figures),
+    )
+    expect check_march().exit_code == 0
+  })
+}
+
 test "a copy's explanations depend on whose figures it matches, and when" with scenarios {
   with_district(() => {
     figures = [412, 388, 251, 603, 477, 329, 561, 294]
