@@ -50,11 +50,25 @@ pub proof fn nothing_else_is_explained(
   claim rations.size > 0 and grams % (unit * batch) == 0
 }
 
-pub data Handout { ration: Ration, batches: Size }
+pub data Handout { ration: Ration, count: Size }
 
 pub proof fn every_mix_is_explained(rations: [Ration], batch: Batch, mix: [Handout], grams: Grams) {
   require rations.size > 0, every handout in mix { rations.has(handout.ration) }
-  require grams == mix.sum(handout => handout.ration * handout.batches) * batch
+  require grams == mix.sum(handout => handout.ration * handout.count) * batch
+  claim explain(rations, batch, grams)
+
+  mix_in_steps(mix, common_step(rations))
+}
+
+// Nobody would deny that 100 or 700 kg is a round number, however many rations it takes.
+pub proof fn whole_hundreds_are_explained(
+  rations: [Ration],
+  batch: Batch,
+  mix: [Handout],
+  grams: Grams,
+) {
+  require rations.size > 0, every handout in mix { rations.has(handout.ration) }
+  require grams == mix.sum(handout => handout.ration * handout.count), grams % 100_000 == 0
   claim explain(rations, batch, grams)
 
   mix_in_steps(mix, common_step(rations))
@@ -62,8 +76,8 @@ pub proof fn every_mix_is_explained(rations: [Ration], batch: Batch, mix: [Hando
 
 proof fn mix_in_steps(mix: [Handout], step: Int) {
   require step > 0, every handout in mix { handout.ration % step == 0 }
-  claim mix.sum(handout => handout.ration * handout.batches)
-    == mix.sum(handout => handout.ration / step * handout.batches) * step
+  claim mix.sum(handout => handout.ration * handout.count)
+    == mix.sum(handout => handout.ration / step * handout.count) * step
 
   if mix.size > 0 { mix_in_steps(mix[..mix.size - 1], step) }
 }
