@@ -5,9 +5,11 @@
 1. **Which numbers are "round numbers explained by standard entitlements"?** Where everyone draws a
    standard ration, every honest total is a whole number of rations. If all of those were exempt, no
    copy could be found there. So a *round figure* is one that rations in batches of five make up,
-   such as 175 or 350 kg with a 35 kg ration. The check for uniform figures also exempts every whole
-   number of household rations, which a daily quota of households would give. `--round-batch 1`
-   exempts every whole number of rations from both checks. Should that be the default?
+   such as 175 or 350 kg with a 35 kg ration, or whole rations that come to whole hundreds of
+   kilograms. So 70 kg with a 35 kg ration, or 150 kg with a 25 kg one, can still count toward a copied
+   run. The check for uniform figures also exempts every whole number of household rations, which a
+   daily quota of households would give. `--round-batch 1` exempts every whole number of rations from
+   both checks. Should that be the default?
 2. **Do round figures and closed days count toward stock?** Here they do, since grain that a shop
    says it issued has left the shop. They're exempt only as signs of copying or uniformity.
 3. **The spec gives no thresholds and no file formats.** Those in README.md are my choice, and

@@ -45,9 +45,10 @@ too. Dates are written as 2026-03-31, and weights in kilograms with up to three 
   to double. It takes 12 days (`--min-days`) and 5 such shops (`--min-peers`) with as many days.
 
 Closed days and *round figures* are never evidence of copying or uniformity. A figure is round if
-rations in batches of 5 (`--round-batch`) make it up, as 350 kg is ten rations of 35. Nor is any
-whole number of household rations evidence of uniformity, so that check says nothing about a grain
-that's issued only by the household. NOTES.md has the open questions, and the finer rules.
+rations in batches of 5 (`--round-batch`) make it up, as 350 kg is ten rations of 35, or if it's whole
+rations and whole hundreds of kilograms, as 100 kg is four of 25. Nor is any whole number of household
+rations evidence of uniformity, so that check says nothing about a grain that's issued only by the
+household. NOTES.md has the open questions, and the finer rules.
 
 ## What's proved, and what's tested
 
@@ -74,8 +75,9 @@ that the program never panics is only tested.
 
 **Closed days and round figures**
 
-- Proved: a shop is open on just its weekdays that are in no closure. Any mix of a grain's rations in
-  whole batches is round, and a round figure is always whole batches of the rations' common unit.
+- Proved: a shop is open on just its weekdays that are in no closure. Any mix of a grain's rations is
+  round if it's in whole batches or comes to whole hundreds of kilograms. A round figure is always a
+  whole number of the rations' common unit, and one of those two kinds.
 
 **Copied runs**
 

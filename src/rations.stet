@@ -26,20 +26,26 @@ fn common_step(rations: [Ration]) -> Grams {
   step
 }
 
-// Whether these rations, handed out in whole batches and in any mix, can come to this weight.
+// A multiple of this is round in itself, as 100 kg is though it's only four rations of 25.
+const round_weight = 100_000
+
+// Whether this weight is round, and these rations can come to it in some mix. It's round if it's
+// whole batches of them, or whole hundreds of kilograms.
 // It errs on the shop's side: with rations of 20 and 35 kg it accepts 5 kg, which no mix gives.
 pub fn explain(rations: [Ration], batch: Batch, grams: Grams) -> Bool {
-  // A single ration explains its multiples and nothing else.
+  // A single ration explains its round multiples and nothing else.
   claim if rations.size == 1 {
-    result == (grams % rations[0] == 0 and grams / rations[0] % batch == 0)
+    result
+      == (grams % rations[0] == 0 and (grams / rations[0] % batch == 0 or grams % 100_000 == 0))
   }
 
   step = common_step(rations)
-  step > 0 and grams % step == 0 and grams / step % batch == 0
+  step > 0 and grams % step == 0 and (grams / step % batch == 0 or grams % round_weight == 0)
 }
 
-// Whatever unit the rations are all made of, a round figure is whole batches of that unit. So with
-// rations of 20 and 35 kg in batches of five, only multiples of 25 kg are round.
+// Whatever unit the rations are all made of, a round figure is whole units, in whole batches or
+// whole hundreds of kilograms. So with rations of 20 and 35 kg in batches of five, only multiples
+// of 25 kg are round.
 pub proof fn nothing_else_is_explained(
   rations: [Ration],
   batch: Batch,
@@ -47,7 +53,8 @@ pub proof fn nothing_else_is_explained(
   unit: Ration,
 ) {
   require explain(rations, batch, grams), divides_all(unit, rations)
-  claim rations.size > 0 and grams % (unit * batch) == 0
+  claim rations.size > 0 and grams % unit == 0
+  claim grams % (unit * batch) == 0 or grams % 100_000 == 0
 }
 
 pub data Handout { ration: Ration, count: Size }
@@ -96,6 +103,11 @@ test "rations can be mixed" {
 test "with several rations, just the batches of their common unit are round" {
   kilograms = each(1..=200)
   expect explain([35_000, 20_000], 5, kilograms * 1000) == (kilograms % 25 == 0)
+}
+
+test "with a ration of 25 kg, just its batches and the hundreds are round" {
+  kilograms = each(1..=500)
+  expect explain([25_000], 5, kilograms * 1000) == (kilograms % 125 == 0 or kilograms % 100 == 0)
 }
 
 test "with no rations, nothing is explained" { expect not explain([], 1, 350_000) }
