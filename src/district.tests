@@ -138,6 +138,14 @@ test "a spreadsheet's export is read, and its blank rows keep their numbers" {
     == [Entry { date: date("2026-03-02"), grams: 12_500, row: 4 }]
 }
 
+test "an optional column is found, whatever kind of space is beside its heading" {
+  space = each(" ", "\u{a0}", "\u{3000}")
+  shops = "shop,open_days,Group{space}\nA,Mon,town\nB,Mon,\n"
+  expect load_with(:shops, shops).registers[0].group == "town"
+  entitlements = "grain,kg,{space}per\nrice,5,person\n"
+  expect load_with(:entitlements, entitlements).registers[0].household_rations.is_empty()
+}
+
 test "every bad row is reported" {
   rows = """
     Z,rice,2026-03-02,1
