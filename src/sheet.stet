@@ -22,7 +22,7 @@ pub fn each_row(sheet: Sheet, text: Str, handle: fn(csv.Reader) fails BadRow) ->
   var problems = List<Text>()
   {
     var reader = csv.named_reader(text, ',')
-    reader.rename_columns(name => name.trim().lower_ascii())
+    reader.rename_columns(name => unicode.name_key(name))
     for column in sheet.columns.words() {
       if not reader.names.has(column) { problems.push("{sheet.file}: there's no {column} column") }
     }
