@@ -228,6 +228,15 @@ test "uniform figures are shown beside those of similar shops" with scenarios {
   })
 }
 
+test "one round figure isn't said to be most of them" with scenarios {
+  with_district(() => {
+    figures = List.filled_by(11, at => 401 + at) + [350]
+    write_file("d/shops.csv", "shop,open_days\nA,Mon-Sun\n")
+    write_file("d/returns.csv", header + rows("A", "2026-03-01", figures))
+    expect not says(check_march(), "most figures")
+  })
+}
+
 fn refusal(message: Str) -> CommandResult {
   CommandResult { exit_code: 2, stderr: "ration-check: {message}\n" }
 }
