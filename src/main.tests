@@ -237,6 +237,26 @@ test "one round figure isn't said to be most of them" with scenarios {
   })
 }
 
+test "the reason that uniformity isn't checked is true of the shop" with scenarios {
+  // The shop is open on all 28 days, and issues nothing on those that are left over.
+  (ordinary, standard) = (each(0, 11, 12), each(0, 1, 12))
+  figures = List.filled_by(ordinary, at => 401 + at) + List.filled(standard, each(350, 420))
+  reason = if ordinary + standard < 12 {
+    "grain was issued on too few open days"
+  } else if ordinary < 12 {
+    "too few days are left once standard figures are set aside"
+  } else {
+    "there are too few similar shops"
+  }
+
+  with_district(() => {
+    days = figures + List.filled(28 - figures.size, 0)
+    write_file("d/shops.csv", "shop,open_days\nA,Mon-Sun\n")
+    write_file("d/returns.csv", header + rows("A", "2026-03-01", days))
+    expect says(check_march(), "Uniformity not checked, as {reason}: rice: A")
+  })
+}
+
 fn refusal(message: Str) -> CommandResult {
   CommandResult { exit_code: 2, stderr: "ration-check: {message}\n" }
 }
