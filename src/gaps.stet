@@ -11,8 +11,8 @@ pub table Reason      | heading: Str {
   late_count          | "Stock not checked before the count in stock.csv"
   missing_since_count | "Stock may be overstated, as open days between the count and the month have no return"
   too_few_figures     | "Copying may be missed, as the month has too few different figures that count"
-  too_few_days        | "Uniformity not checked, as there are too few open days"
-  mostly_standard     | "Uniformity not checked, as entitlements explain most figures"
+  too_few_days        | "Uniformity not checked, as grain was issued on too few open days"
+  too_few_ordinary    | "Uniformity not checked, as too few days are left once standard figures are set aside"
   too_few_peers       | "Uniformity not checked, as there are too few similar shops"
 }
 

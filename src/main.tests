@@ -41,7 +41,7 @@ test "a month with nothing wrong exits with 0" with scenarios {
       Copying may be missed, as the month has too few different figures that count:
         rice: A
 
-      Uniformity not checked, as there are too few open days:
+      Uniformity not checked, as grain was issued on too few open days:
         rice: A
 
     """
@@ -64,7 +64,7 @@ test "gaps in the records are listed, and count against nobody" with scenarios {
     expect says(result, "counted toward stock only: rice: A (returns.csv row 2) Stock")
     expect says(result, "there's no count in stock.csv: rice: B Stock")
     expect says(result, "before the count in stock.csv: rice: A (2026-03-02) Copying")
-    expect says(result, "entitlements explain most figures: rice: B")
+    expect says(result, "once standard figures are set aside: rice: B")
   })
 }
 

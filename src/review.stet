@@ -258,7 +258,7 @@ fn check_uniformity(
   claim match outcome {
     :usual | :uniform(_) => result.gaps.is_empty()
     :too_few_days => result.gaps == [gaps.of(register, :too_few_days)]
-    :mostly_standard => result.gaps == [gaps.of(register, :mostly_standard)]
+    :too_few_ordinary => result.gaps == [gaps.of(register, :too_few_ordinary)]
     :too_few_peers => result.gaps == [gaps.of(register, :too_few_peers)]
   }
 
@@ -266,7 +266,7 @@ fn check_uniformity(
     :usual => Checked {}
     :uniform(warning) => Checked { findings: [uniformity_finding.describe(register, warning)] }
     :too_few_days => Checked { gaps: [gaps.of(register, :too_few_days)] }
-    :mostly_standard => Checked { gaps: [gaps.of(register, :mostly_standard)] }
+    :too_few_ordinary => Checked { gaps: [gaps.of(register, :too_few_ordinary)] }
     :too_few_peers => Checked { gaps: [gaps.of(register, :too_few_peers)] }
   }
 }

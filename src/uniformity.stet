@@ -13,7 +13,7 @@ pub data Peer { shop: Text, group: Text, grain: Text, variation: Variation }
 
 pub data Warning { own: Variation, peers: List<Peer> }
 
-pub type Outcome = usual | uniform(Warning) | too_few_days | mostly_standard | too_few_peers
+pub type Outcome = usual | uniform(Warning) | too_few_days | too_few_ordinary | too_few_peers
 
 // The month's returns that issue something on an open day.
 spec fn observed(register: Register, month: YearMonth) -> [Entry] {
@@ -136,7 +136,7 @@ pub fn assess(
   spec all_days = observed(register, month)
   spec own_days = unexplained(register, month, thresholds)
   claim (result is :too_few_days) == (all_days.size < thresholds.min_days)
-  claim (result is :mostly_standard) == (own_days.size < thresholds.min_days <= all_days.size)
+  claim (result is :too_few_ordinary) == (own_days.size < thresholds.min_days <= all_days.size)
   claim if own_days.size >= thresholds.min_days {
     spec measured = variation.measure(own_days)
     spec alike = similar(register, measured.median, others, thresholds)
@@ -156,7 +156,7 @@ pub fn assess(
     open.filter(day => evidence.standing(register, day, thresholds.round_batch).may_show_uniformity)
   prove days == own_days
   prove days.all_distinct(day => day.date)
-  if days.size < thresholds.min_days { return :mostly_standard }
+  if days.size < thresholds.min_days { return :too_few_ordinary }
 
   own = variation.measure(days)
   peers = others.filter(peer => is_comparable(register, own, peer, thresholds))

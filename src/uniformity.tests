@@ -52,13 +52,13 @@ test "a shop isn't uniform if half of its peers are as steady" {
 
 test "a steady number of households is never uniform" {
   expect outcome(shop("A", each(around(350, 0), around(420, 0), around(700, 35))))
-    is :mostly_standard
+    is :too_few_ordinary
 }
 
 test "with rations by the person, only a round number of them is exempt" {
   by_person = Register { ..shop("A", []), rations: [5000], household_rations: [] }
   expect outcome(Register { ..by_person, returns: shop("A", around(400, 0)).returns })
-    is :mostly_standard
+    is :too_few_ordinary
   expect outcome(Register { ..by_person, returns: shop("A", around(410, 5)).returns })
     is :uniform(_)
 }
