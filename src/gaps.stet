@@ -16,17 +16,16 @@ pub table Reason      | heading: Str {
   too_few_peers       | "Uniformity not checked, as there are too few similar shops"
 }
 
-pub data Gap { reason: Reason, grain: Text, subject: Text }
+pub data Gap { reason: Reason, shop: Text, grain: Text, detail: Text = "" }
 
 pub spec fn is_about(gap: Gap, register: Register) -> Bool {
-  gap.grain == register.grain and gap.subject.starts_with(register.shop)
+  gap.shop == register.shop and gap.grain == register.grain
 }
 
 pub fn of(register: Register, reason: Reason, detail: Str = "") -> Gap {
   claim result.reason == reason, is_about(result, register)
 
-  subject = if detail.is_empty() { register.shop } else { "{register.shop} ({detail})" }
-  Gap { reason, grain: register.grain, subject }
+  Gap { reason, shop: register.shop, grain: register.grain, detail }
 }
 
 // Where a register's returns and its calendar disagree, up to `last_day` of the month.
@@ -42,13 +41,19 @@ pub fn in_returns(register: Register, month: YearMonth, last_day: Date) -> List<
       day.grams > 0 and not register.calendar.is_open(day.date)
     }
 
-  missing = register.missing_days(month.first_day(), last_day).size
+  missing = register.missing_days(month.first_day(), last_day)
+
+  // Without this step, the claim about missing days needs a long search.
+  prove if not missing.is_empty() {
+    missing.has(missing[0]) and month.first_day().through(last_day).has(missing[0])
+  }
+
   while_closed = register.returns_in(month)
     .filter(day => day.grams > 0 and not register.calendar.is_open(day.date))
 
   var gaps = List<Gap>()
-  if missing > 0 {
-    gaps.push(of(register, :missing_days, missing.with_noun("day", "days")))
+  if not missing.is_empty() {
+    gaps.push(of(register, :missing_days, missing.size.with_noun("day", "days")))
   }
 
   if not while_closed.is_empty() {

@@ -56,11 +56,15 @@ fn gaps_text(gaps: [Gap]) -> Text {
     by_grain = gaps.filter(gap => gap.reason == reason).group_by(gap => gap.grain)
     if not by_grain.is_empty() { out.add("\n  {reason.heading}:\n") }
     for grain, same in by_grain {
-      out.add(paragraph("    ", "{grain}: {same.map(gap => gap.subject).join(", ")}"))
+      out.add(paragraph("    ", "{grain}: {same.map(subject).join(", ")}"))
     }
   }
 
   out
+}
+
+fn subject(gap: Gap) -> Text {
+  if gap.detail.is_empty() { gap.shop } else { "{gap.shop} ({gap.detail})" }
 }
 
 // Wraps the text. The first line begins with `lead`, and the rest are indented as far.

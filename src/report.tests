@@ -49,9 +49,9 @@ test "each gap is printed under its reason" {
   reason = each(Reason.all)
   var review = empty_review()
   review.gaps = [
-    Gap { reason, grain: "rice", subject: "A" },
-    Gap { reason, grain: "wheat", subject: "B" },
-    Gap { reason, grain: "rice", subject: "C" },
+    Gap { reason, shop: "A", grain: "rice" },
+    Gap { reason, shop: "B", grain: "wheat" },
+    Gap { reason, shop: "C", grain: "rice" },
   ]
   expect text(review).ends_with("any shop\n\n  {reason.heading}:\n    rice: A, C\n    wheat: B\n")
 }

@@ -65,6 +65,22 @@ pub fn run(district: District, month: YearMonth, thresholds: Thresholds) -> Revi
     }
   }
 
+  // No return of the month is later than the day up to which missing ones are looked for.
+  claim if result is some(review) {
+    review.last_day.year_month() == month and every register in district.registers {
+      every day in register.returns {
+        if day.date.year_month() == month { day.date <= review.last_day }
+      }
+    }
+  }
+
+  // A shop with no records at all is listed too.
+  claim if result is some(review) {
+    every shop in district.shops_without_records {
+      any gap in review.gaps { gap.reason == :no_returns and gap.shop == shop }
+    }
+  }
+
   dates = dates_of_returns(district.registers, month)
   last_day = try dates.max_by(date => date)
   active = district.registers.filter_map(register => {
@@ -76,7 +92,7 @@ pub fn run(district: District, month: YearMonth, thresholds: Thresholds) -> Revi
   parts = List.filled_by(district.registers.size, at => check(search, peers, at, last_day))
   proof joining_keeps_each_part(district.registers, parts)
   unrecorded = district.shops_without_records.map(shop => {
-    Gap { reason: :no_returns, grain: "any grain", subject: shop }
+    Gap { reason: :no_returns, shop, grain: "any grain" }
   })
 
   all_gaps = parts.flat_map(part => part.gaps) + unrecorded
@@ -99,6 +115,12 @@ pub fn run(district: District, month: YearMonth, thresholds: Thresholds) -> Revi
 
 fn dates_of_returns(registers: [Register], month: YearMonth) -> List<Date> {
   claim result.is_empty() == every register in registers { not has_returns(register, month) }
+  claim every date in result { date.year_month() == month }
+  claim every register in registers {
+    every day in register.returns {
+      if day.date.year_month() == month { result.has(day.date) }
+    }
+  }
 
   var dates = List<Date>()
   for register in registers {
@@ -186,6 +208,8 @@ fn check_stock(register: Register, month: YearMonth) -> Checked {
     }
   }
 
+  claim every gap in result.gaps { gaps.is_about(gap, register) }
+
   // Stock is passed as fully checked just when it rests on a count and a return for every open day
   // from then until the month.
   claim result.gaps.is_empty()
@@ -228,7 +252,11 @@ fn check_copies(search: copies.Search, at: Size) -> Checked {
     result.findings[index] == copy_finding.describe(own, copied)
   }
 
-  claim search.can_check(at) or result.gaps == [gaps.of(own, :too_few_figures)]
+  claim if search.can_check(at) {
+    result.gaps.is_empty()
+  } else {
+    result.gaps == [gaps.of(own, :too_few_figures)]
+  }
 
   register = search.registers[at]
   found = search.copies_in(at)
