@@ -1,0 +1,55 @@
+#!/usr/bin/env python3
+"""Runs the built program on honest districts whose shops often report the same figures.
+
+Such figures match all over the district. Nobody may be named for them, and they mustn't take much
+longer to check than varied ones. Time is the processor's, so a busy machine doesn't add to it.
+"""
+import datetime
+import os
+import random
+import subprocess
+import sys
+
+SHOPS = int(sys.argv[1]) if len(sys.argv) > 1 else 500
+MOST_TIMES_SLOWER = 10
+YEAR = [datetime.date(2026, 1, 1) + datetime.timedelta(days) for days in range(365)]
+OPEN = [day for day in YEAR if day.weekday() != 6]
+random.seed(1)
+
+
+def varied():
+    return 5 * random.randint(20, 83)
+
+
+def usually(*quotas):
+    """Seven days in ten reach a quota."""
+    return lambda: random.choice(quotas) if random.random() < 0.7 else varied()
+
+
+def write(name, header, rows):
+    with open(name, "w") as file:
+        file.write(header + "\n")
+        file.writelines(row + "\n" for row in rows)
+
+
+def seconds_for(daily_kg):
+    returns = (f"S{number},rice,{day},{daily_kg()}" for day in OPEN for number in range(SHOPS))
+    write("returns.csv", "shop,grain,date,kg", returns)
+    before = os.times().children_user
+    run = subprocess.run([os.environ["PROGRAM"], ".", "--month", "2026-12"], capture_output=True, text=True)
+    assert run.returncode == 0, run.stdout[:500] + run.stderr
+    return os.times().children_user - before
+
+
+write("shops.csv", "shop,open_days", (f"S{number},Mon-Sat" for number in range(SHOPS)))
+write("closures.csv", "shop,from,to", [])
+write("entitlements.csv", "grain,kg", ["rice,35"])
+write("stock.csv", "shop,grain,date,kg", [])
+write("deliveries.csv", "shop,grain,date,kg", [])
+
+usual = seconds_for(varied)
+times_slower = {name: round(seconds_for(daily_kg) / usual, 1) for name, daily_kg in {
+    "a round quota": usually(350),
+}.items()}
+print(f"{usual:.2f} s for varied figures, and times that: {times_slower}")
+assert max(times_slower.values()) <= MOST_TIMES_SLOWER
