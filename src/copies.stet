@@ -193,8 +193,7 @@ fn Search.propose_in_order(self, subject: Size, edit proposals: Proposals) {
   for start in 0..own.size - 2 {
     invariant are_real(@registers, subject, proposals)
 
-    places = @triples.get(triple(own, start)) else panic("every triple is indexed")
-    for place in places {
+    for place in @places_to_try(own[start..]) {
       if @registers[place.register].grain != @registers[subject].grain { continue }
       source = @figures[place.register]
       is_continuation =
@@ -219,6 +218,30 @@ fn Search.propose_in_order(self, subject: Size, edit proposals: Proposals) {
   }
 }
 
+// Where a run might begin that matches the start of `days`. To convince, it has to go on until it
+// has `min_run` different figures. So it's looked up by the rarest triple up to there, since a
+// common one, such as three days of a quota, is found all over the district.
+fn Search.places_to_try(self, days: [Entry]) -> List<Place> {
+  var seen = Set<Grams>()
+  last = days.find_where(day => {
+    _ = seen.add(day.grams)
+    seen.size == @standard.thresholds.min_run
+  }) else return []
+
+  offset = List.filled_by(last - 1, at => @places_of(days, at).size).find_min_by(size => size)
+    else panic("min_run is at least 3")
+  @places_of(days, offset).filter_map(place => {
+    at = try Size.of(place.at - offset)
+    other = try @figures[place.register].get(at + last)
+    if other.grams == days[last].grams { Place { ..place, at } } else { none }
+  })
+}
+
+// Where the three figures that begin at `at` are found.
+fn Search.places_of(self, days: [Entry], at: Size) -> [Place] {
+  @triples.get(triple(days, at)) else panic("every triple is indexed")
+}
+
 // Proposes each stretch of the month that repeats another month's page date by date. That isn't in
 // the same order if the two pages have different closed days, which are passed over here.
 fn Search.propose_by_date(self, subject: Size, edit proposals: Proposals) {
@@ -226,33 +249,69 @@ fn Search.propose_by_date(self, subject: Size, edit proposals: Proposals) {
   claim are_real(@registers, subject, proposals)
 
   own = @page(subject, @standard.month)
-  var matches = Map<(Size, YearMonth), Int>()
-  for day in own {
-    invariant every key, _ in matches { @could_be_source(subject, key.0, key.1) }
-
-    places = @by_day_of_month.get((day.date.day, day.grams)) else panic("every figure is indexed")
-    for place in places {
-      other = @figures[place.register][place.at]
-      if @registers[place.register].grain == @registers[subject].grain
-          and could_be_copied(day.date, other.date, is_same_shop: place.register == subject) {
-        matches.increment((place.register, other.date.year_month()))
-      }
-    }
-  }
-
-  for (source, month), count in matches {
+  for (source, month) in @pages_to_try(subject, own) {
     invariant are_real(@registers, subject, proposals)
 
-    if count < @standard.thresholds.min_run { continue }
     page = @page(source, month)
     pairs = own.filter_map(day => {
       Pair { own: day, source: try page.first_where(other => other.date.day == day.date.day) }
     })
 
     for run in pairs.split_where(pair => pair.own.grams != pair.source.grams) {
-      proposals.add(subject, Proposal { source, run })
+      if run.size >= @standard.thresholds.min_run {
+        proposals.add(subject, Proposal { source, run })
+      }
     }
   }
+}
+
+// The pages that may share `min_run` different figures that count with `own`, on the same dates.
+// Its commonest figure would match most pages if it's a quota, so that one is taken as shared.
+fn Search.pages_to_try(self, subject: Size, own: [Entry]) -> List<(Size, YearMonth)> {
+  proved require subject < @registers.size
+  claim every page in result { @could_be_source(subject, page.0, page.1) }
+
+  fair = copy_rule.fair_figures(@registers[subject], own, @standard.thresholds)
+  by_figure = fair.group_by(day => day.grams).values().sorted_by(days => days.size)
+  var shared = Map<(Size, YearMonth), Int>()
+  for days in by_figure.first_items(max(by_figure.size - 1, 0)) {
+    invariant every page, _ in shared { @could_be_source(subject, page.0, page.1) }
+
+    for page in @pages_with(subject, days) {
+      invariant every known, _ in shared { @could_be_source(subject, known.0, known.1) }
+
+      shared.increment(page)
+    }
+  }
+
+  shared.filter_map((page, count) => if count + 1 >= @standard.thresholds.min_run {
+    page
+  } else {
+    none
+  })
+}
+
+// The possible sources of the month that have any of these figures on the same date, each once.
+fn Search.pages_with(self, subject: Size, days: [Entry]) -> List<(Size, YearMonth)> {
+  proved require subject < @registers.size
+  claim every page in result { @could_be_source(subject, page.0, page.1) }
+
+  first_day = @standard.month.first_day()
+  var pages = Set<(Size, YearMonth)>()
+  for day in days {
+    invariant every page in pages { @could_be_source(subject, page.0, page.1) }
+
+    places = @by_day_of_month.get((day.date.day, day.grams)) else panic("every figure is indexed")
+    for place in places {
+      other = @figures[place.register][place.at]
+      if @registers[place.register].grain == @registers[subject].grain
+          and could_be_copied(first_day, other.date, is_same_shop: place.register == subject) {
+        _ = pages.add((place.register, other.date.year_month()))
+      }
+    }
+  }
+
+  pages.keys()
 }
 
 // Whether the month under review could have been copied from this page.

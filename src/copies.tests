@@ -104,6 +104,17 @@ test "last month's figures don't make a month with too few of its own count as c
   expect not Search.new(registers, march, Thresholds {}).can_check(0)
 }
 
+test "a copy that's mostly a quota is found, with the quota as one of its five figures" {
+  figures = [420, 420, 420, 420, 411, 420, 420, 420, 412, 420, 413, 420, 420, 420, 414, 420]
+  copier = rice_shop("B", "2026-03-01", figures)
+  expect found([rice_shop("A", "2026-01-10", figures), copier])
+    == ["B 2026-03-01 < A 2026-01-10 x16"]
+
+  // With two of the source's days closed, only the dates line up.
+  source = rice_shop("A", "2026-01-01", figures[..6] + [0] + figures[7..12] + [0] + figures[13..])
+  expect found([source, copier]) == ["B 2026-03-01 < A 2026-01-01 x14"]
+}
+
 test "different grains aren't compared" {
   wheat = Register { ..rice_shop("B", "2026-03-02", varied), grain: "wheat" }
   expect found([rice_shop("A", "2026-03-02", varied), wheat]).is_empty()
@@ -241,7 +252,7 @@ fn every_run(own: [Entry], source: Register, is_same_shop: Bool) -> List<List<Pa
 
 test "no convincing run is left out, by a search that tries everything" (seed: Int) {
   registers = tangled(seed)
-  var search = Search.new(registers, march, Thresholds { min_run: 3 })
+  var search = Search.new(registers, march, Thresholds { min_run: each(3, 4, 5) })
   search.standard.least_odds = each(1.0, 500.0, 20_000.0)
   for subject, register in registers {
     recent = register.returns.filter(day => day.grams > 0 and day.date.month is 2 | 3)
