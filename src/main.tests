@@ -191,6 +191,21 @@ test "a copy's explanations depend on whose figures it matches, and when" with s
   })
 }
 
+test "the report says that two months may tail off alike by chance" with scenarios {
+  with_district(() => {
+    // Two of 300 simulated shops, whose households mostly come early in the month, both had these.
+    figures = [385, 280, 280, 105, 210, 70, 35, 70, 35, 35, 35]
+    write_file("d/shops.csv", "shop,open_days\nA,Mon-Sun\nB,Mon-Sun\n")
+    write_file("d/stock.csv", header)
+    write_file(
+      "d/returns.csv",
+      header + rows("A", "2026-03-11", figures) + rows("B", "2026-01-07", figures),
+    )
+    expect says(check_march(), "1 A copied run")
+    expect says(check_march(), "- The match may be chance")
+  })
+}
+
 // A's figures are steady, and those of the other shops aren't.
 fn write_steady_shop(others: Int = 7) {
   var shops = "shop,open_days\nA,Mon-Sun\n"
