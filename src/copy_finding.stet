@@ -4,10 +4,16 @@ import ./finding { Finding }
 import ./grams { kg }
 import ./register { Register }
 
+const by_chance =
+  "The match may be chance, which is likelier if most households come early in the month."
+
 pub fn describe(register: Register, copied: Copied) -> Finding {
   require not copied.run.is_empty()
   claim result.shop == register.shop, result.grain == register.grain, result.kind == :copied
   claim result.days == copied.verdict.counted.size, result.explanations.size > 0
+
+  // The odds are only an estimate, so no run is reported as though chance were ruled out.
+  claim result.explanations.has(by_chance)
 
   first = copied.run[0]
   last = copied.run[copied.run.size - 1]
