@@ -17,6 +17,10 @@
 4. **Should next month's delivery soften a shortfall?** Here it does. A shop that's 35 kg short on the
    31st gets the milder finding if its usual delivery is dated the 1st, though the grain may really be
    missing.
+5. **Should a copied run need more evidence where every shop's month tails off alike?** In simulated
+   honest districts of 100 to 2,000 shops, where each day has a fifth fewer households than the day
+   before, about one review in ten named a shop. None did with a tenth fewer, or with no trend. The
+   report says that a match may be chance. Asking for higher odds would miss more short copies.
 
 ## Rules that must always hold
 
@@ -54,7 +58,7 @@
   name it. It's still searched for a run that began in the month before.
 - Two shops that match within one month are both named, since either may hold the originals.
 - A run has to be so unlikely that, by a rough estimate, chance would give the district one in a
-  hundred reviews.
+  hundred reviews. That takes no account of trends within a month (question 5).
 - A shop isn't called uniform unless its figures are steady both with and without the exempt ones.
 - A similar shop's spread is measured on all of its open days, round figures included.
 - The 7-day rule looks only at the short days of the month reviewed.

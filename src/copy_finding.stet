@@ -52,7 +52,7 @@ pub fn describe(register: Register, copied: Copied) -> Finding {
     days: copied.verdict.counted.size,
     summary: summary.join(" "),
     cells,
-    explanations: explanations(copied, is_own),
+    explanations: explanations(copied, is_own) + [by_chance],
   }
 }
 
