@@ -40,6 +40,10 @@ spec fn has_returns(register: Register, month: YearMonth) -> Bool {
   any day in register.returns { day.date.year_month() == month }
 }
 
+spec fn has_return_on(registers: [Register], date: Date) -> Bool {
+  any register in registers { register.returns.any(day => day.date == date) }
+}
+
 // It's none if the month has no returns at all, since a mistyped month mustn't look like a clean
 // one.
 pub fn run(district: District, month: YearMonth, thresholds: Thresholds) -> Review? {
@@ -73,6 +77,9 @@ pub fn run(district: District, month: YearMonth, thresholds: Thresholds) -> Revi
       }
     }
   }
+
+  // Some shop has filed on that day, so days that are still to come aren't called missing.
+  claim if result is some(review) { has_return_on(district.registers, review.last_day) }
 
   // A shop with no records at all is listed too.
   claim if result is some(review) {
@@ -115,7 +122,10 @@ pub fn run(district: District, month: YearMonth, thresholds: Thresholds) -> Revi
 
 fn dates_of_returns(registers: [Register], month: YearMonth) -> List<Date> {
   claim result.is_empty() == every register in registers { not has_returns(register, month) }
-  claim every date in result { date.year_month() == month }
+  claim every date in result {
+    date.year_month() == month and has_return_on(registers, date)
+  }
+
   claim every register in registers {
     every day in register.returns {
       if day.date.year_month() == month { result.has(day.date) }
