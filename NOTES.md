@@ -21,6 +21,13 @@
    honest districts of 100 to 2,000 shops, where each day has a fifth fewer households than the day
    before, about one review in ten named a shop. None did with a tenth fewer, or with no trend. The
    report says that a match may be chance. Asking for higher odds would miss more short copies.
+6. **Should disguised copies be looked for?** Only exact matches are. A page that's doubled, raised by
+   one ration a day or changed on every fifth day isn't found, and isn't listed as a limit. A looser
+   match would find those, and name more honest shops.
+7. **Should a shop be named for the same number of households every day?** Here 420 kg all month, with
+   a 35 kg ration, is only listed as not checked, since a daily quota would give that. With household
+   rations of both 35 and 12 kg, so is any whole number of kilograms. The alternative is to exempt just
+   round figures, which would name shops that do have a quota.
 
 ## Rules that must always hold
 
@@ -52,6 +59,7 @@
 - With several rations, "made up of rations" means a multiple of their greatest common divisor, which
   errs on the shop's side.
 - A copied run may begin in the month before, but has to have a counted figure in the month reviewed.
+  One that matches only date by date is judged on the month reviewed alone.
   Its source is the same grain, and is never from a later month. Of equal sources, the earliest is cited,
   unless only a later one of the shop's own makes the run unlikely enough.
 - A register is listed under "Copying may be missed" if a copy of its whole month wouldn't be enough to

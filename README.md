@@ -72,6 +72,8 @@ that the program never panics is only tested.
 - Proved: a shortfall is the milder kind if and only if deliveries dated in the next 7 days would cover
   each short day. No day of the month would then be short, had the deliveries that are picked out come
   a week sooner.
+- Proved: stock is passed as fully checked if and only if there's a count, none of the month's returns
+  is before it, and every open day from the count until the month has a return.
 
 **Closed days and round figures**
 
@@ -103,14 +105,16 @@ that the program never panics is only tested.
 **The review**
 
 - Proved: the findings are just what those three checks give, each under its own shop and grain and
-  with innocent explanations. If a register can't be checked for stock, copying or uniformity, the
-  review has a gap that says why.
+  with innocent explanations, which for a copied run include chance. If a check says that it can't
+  cover a register, the review has a gap under that shop and grain. So it has for a shop with no records.
+- Proved: a register that has returns in the month has a gap if it lacks one for an open day, up to
+  the last day of the month on which any shop has filed.
 - Proved: ranking lists each shop that has findings once, with all of its own, in order of points, days
   and name.
 - Only tested: the report's words and tables, the rows that they cite, that it prints every finding and
-  gap, the listing of shops with no records, which day is the month's last, and the exit codes.
+  gap, that the review adds no other gaps, and the exit codes.
 
 One test makes up a year of 2,000 shops, with 1.25 million returns, and expects just its six planted
-shops to be named. The program takes about 7 seconds and 270 MB on that. Time grows with the square of
-the number of shops, and 2,000 shops that all filed the same page all year took 4 minutes. It hasn't
+shops to be named. The program takes about 4 seconds and 270 MB on that. Time grows with the square of
+the number of shops, and 2,000 shops that all filed the same page all year took 3 minutes. It hasn't
 been tried on real returns. A copy that's scaled, or altered every few days, isn't found.
