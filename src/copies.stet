@@ -277,11 +277,7 @@ fn Search.pages_to_try(self, subject: Size, own: [Entry]) -> List<(Size, YearMon
   for days in by_figure.first_items(max(by_figure.size - 1, 0)) {
     invariant every page, _ in shared { @could_be_source(subject, page.0, page.1) }
 
-    for page in @pages_with(subject, days) {
-      invariant every known, _ in shared { @could_be_source(subject, known.0, known.1) }
-
-      shared.increment(page)
-    }
+    for page in @pages_with(subject, days) { shared.increment(page) }
   }
 
   shared.filter_map((page, count) => if count + 1 >= @standard.thresholds.min_run {

@@ -218,7 +218,6 @@ fn Loader.finish(self, earlier_problems: [Text]) -> District {
   claim if succeeds { result.rows == @rows }
 
   var drafts = @drafts.values()
-  prove drafts.all_distinct(draft => (draft.register.shop, draft.register.grain))
   drafts.sort_by(draft => (draft.register.shop[..], draft.register.grain[..]))
   prove drafts.all_distinct(draft => (draft.register.shop, draft.register.grain))
   problems = earlier_problems + drafts.flat_map(draft => repeated_returns(draft.returns))
