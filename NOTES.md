@@ -2,32 +2,11 @@
 
 ## Open questions about the spec
 
-1. **Which numbers are "round numbers explained by standard entitlements"?** Where everyone draws a
-   standard ration, every honest total is a whole number of rations. If all of those were exempt, no
-   copy could be found there. So a *round figure* is one that rations in batches of five make up,
-   such as 175 or 350 kg with a 35 kg ration, or whole rations that come to whole hundreds of
-   kilograms. So 70 kg with a 35 kg ration, or 150 kg with a 25 kg one, can still count toward a copied
-   run. The check for uniform figures also exempts every whole number of household rations, which a
-   daily quota of households would give. `--round-batch 1` exempts every whole number of rations from
-   both checks. Should that be the default?
-2. **Do round figures and closed days count toward stock?** Here they do, since grain that a shop
-   says it issued has left the shop. They're exempt only as signs of copying or uniformity.
-3. **The spec gives no thresholds and no file formats.** Those in README.md are my choice, and
-   haven't been tried on a real district's returns.
-4. **Should next month's delivery soften a shortfall?** Here it does. A shop that's 35 kg short on the
-   31st gets the milder finding if its usual delivery is dated the 1st, though the grain may really be
-   missing.
-5. **Should a copied run need more evidence where every shop's month tails off alike?** In simulated
-   honest districts of 100 to 2,000 shops, where each day has a fifth fewer households than the day
-   before, about one review in ten named a shop. None did with a tenth fewer, or with no trend. The
-   report says that a match may be chance. Asking for higher odds would miss more short copies.
-6. **Should disguised copies be looked for?** Only exact matches are. A page that's doubled, raised by
-   one ration a day or changed on every fifth day isn't found, and isn't listed as a limit. A looser
-   match would find those, and name more honest shops.
-7. **Should a shop be named for the same number of households every day?** Here 420 kg all month, with
-   a 35 kg ration, is only listed as not checked, since a daily quota would give that. With household
-   rations of both 35 and 12 kg, so is any whole number of kilograms. The alternative is to exempt just
-   round figures, which would name shops that do have a quota.
+1. **Should "No day of the month would be short" be reworded?** With several counts, it's true only of
+   the days that rest on that finding's count. A day after the next count may still be short, and has
+   its own finding. The ticket's cases give these words for just such a shop, so they're kept.
+2. **Should counts be judged in a month for which no shop at all has filed?** Here that month is still
+   bad input, since it's likely to be mistyped. Its counts are judged once any shop has a return in it.
 
 ## Rules that must always hold
 
@@ -39,25 +18,41 @@
 6. Every finding cites rows that really show it, and gives innocent explanations to check.
 7. Nothing is passed over in silence: a bad row stops the run, and a check that couldn't be made
    is listed.
+8. Every gram of difference between a judged count and its book appears in the report exactly once,
+   as a finding or a limit.
+9. A shop is named for a count if and only if the difference exceeds all that's allowed: the allowance,
+   and for a loss, what missing returns may hide.
+10. Entering a count never changes which earlier days are short.
 
 ## Other rules that a user would notice
 
 - Rows are numbered as in a spreadsheet, where the header is row 1. More than 31 scattered rows are
   cited by their number and their ends.
 - Names of shops, grains and groups match whatever their case, or the spaces around them.
-- An unknown shop or grain, a second count, a second return for a day, and a weight that's negative,
+- An unknown shop or grain, a second count or return for a day, and a weight that's negative,
   finer than a gram or written as 1E+3 are all bad rows. Several deliveries on one day are fine.
 - A month with no returns at all is bad input, and not a clean month.
 - A day's deliveries come before its issues.
 - A shortfall is never reset. It's reported again in later months, on any day that it leaves short,
-  until the records are corrected or a newer count replaces the old one.
+  until the records are corrected or stock is carried from a newer count.
+- Short days that rest on different counts make separate findings, and each cites its own count.
 - An open day with no return is taken as nothing issued, and is listed, up to the last day of the
-  month on which any shop has a return. Those between the count and the month are listed apart, since
-  they leave the stock overstated.
+  month on which any shop has a return. Those before the month, since the latest count on or before its
+  first day, are listed apart, as they leave the stock overstated.
+- "Stock not checked before the count" goes by the earliest count.
+- A book may be below zero. A count that matches its book exactly isn't mentioned.
+- A book's open days with no return include those after the last day on which any shop has filed. The
+  largest return, which each is allowed, may be from before the previous count or from a closed day.
+- A loss that missing returns don't cover is reported whole, and its first innocent explanation gives
+  the number of those days.
 - A return of 0 is treated as a closed day. Grain issued on a closed day counts toward stock, and is
   listed.
+- Round figures count toward stock too. They're exempt only as signs of copying or uniformity.
+- A figure is round if rations in batches of five make it up, or if it's whole rations and whole hundreds
+  of kilograms. So by default 70 kg with a 35 kg ration can count toward a copied run.
 - With several rations, "made up of rations" means a multiple of their greatest common divisor, which
   errs on the shop's side.
+- Only exact copies are looked for. Disguised ones aren't found, and the report lists no limit for them.
 - A copied run may begin in the month before, but has to have a counted figure in the month reviewed.
   One that matches only date by date is judged on the month reviewed alone.
   Its source is the same grain, and is never from a later month. Of equal sources, the earliest is cited,
@@ -66,10 +61,16 @@
   name it. It's still searched for a run that began in the month before.
 - Two shops that match within one month are both named, since either may hold the originals.
 - A run has to be so unlikely that, by a rough estimate, chance would give the district one in a
-  hundred reviews. That takes no account of trends within a month (question 5).
+  hundred reviews. The same odds hold where every shop's month tails off alike.
+- The same number of households every day is only listed as not checked, since a quota would give that.
 - A shop isn't called uniform unless its figures are steady both with and without the exempt ones.
 - A similar shop's spread is measured on all of its open days, round figures included.
-- The 7-day rule looks only at the short days of the month reviewed.
-- Shops are ranked by points, with each kind of finding counted once: 3 for issues that exceed stock,
-  3 for a copied run, 2 for uniform figures and 1 for issues ahead of a delivery. Ties go by the number
-  of days in question, and then by name.
+- The 7-day rule looks only at a finding's own short days, which are in the month reviewed. The delivery
+  may be dated in the next month, or after the next count.
+- The thresholds and file formats are those in README.md.
+- Shops are ranked by points, with each kind of finding counted once: 4 for grain missing at a count,
+  3 for issues that exceed stock, 3 for a copied run, 2 for uniform figures, 1 for issues ahead of a
+  delivery and 1 for more grain than the book. Ties go by the total weight in findings of missing grain,
+  then by the number of days in question, to which counts add none, and then by name.
+- A shop's reasons and findings are in that order of kinds. Findings of one kind and grain go by date,
+  as do a shop's entries under one limit.
