@@ -24,7 +24,7 @@ pub type District {
 
   claim every register in @registers {
     spec key = (register.shop, register.grain)
-    is_only_count(register.count, entries(@rows, :stock, key))
+    is_permutation(register.counts, entries(@rows, :stock, key))
       and is_permutation(register.deliveries, entries(@rows, :deliveries, key))
       and is_permutation(register.returns, entries(@rows, :returns, key))
   }
@@ -39,15 +39,16 @@ spec fn entries(rows: [Row], book: Book, key: (Text, Text)) -> [Entry] {
   rows.filter(row => row.book == book and row.key == key).map(row => row.entry)
 }
 
-spec fn is_only_count(count: Entry?, counts: [Entry]) -> Bool {
-  if count is some(only) { counts == [only] } else { counts.size == 0 }
-}
-
 type Shop { name: Text, group: Text, calendar: Calendar, row: Size }
 type Grain { name: Text, rations: List<Ration> = [], household_rations: List<Ration> = [] }
 
 // A register, and the rows that it can't hold until they've been put in order.
-type Draft { register: Register, deliveries: List<Entry> = [], returns: List<Entry> = [] }
+type Draft {
+  register: Register,
+  counts: List<Entry> = [],
+  deliveries: List<Entry> = [],
+  returns: List<Entry> = [],
+}
 
 type Loader {
   // These two are keyed by `name_key`, so "Rice" and "rice" are one grain.
@@ -61,7 +62,7 @@ type Loader {
   claim every key, draft in @drafts { holds_its_rows(draft, key, @rows) }
 
 spec fn holds_its_rows(draft: Draft, key: (Text, Text), rows: [Row]) -> Bool {
-  is_only_count(draft.register.count, entries(rows, :stock, key))
+  draft.counts == entries(rows, :stock, key)
     and draft.deliveries == entries(rows, :deliveries, key)
     and draft.returns == entries(rows, :returns, key)
 }
@@ -140,37 +141,26 @@ fn Loader.add_entry(edit self, book: Book, row: csv.Reader) {
       and logged.entry.row == row.row_number
   }
 
-  // A row is refused only for a bad cell, or for being a second count.
+  // A row is refused only for a bad cell.
   claim if fails {
     not @shops.has(name_key(cell(row, "shop")))
       or not @grains.has(name_key(cell(row, "grain")))
       or Date.parse(cell(row, "date")) is none
       or grams.parse_kg(cell(row, "kg")) is none
-      or (book == :stock
-        and entries(
-          @rows,
-          :stock,
-          (@shops[name_key(cell(row, "shop"))].name, @grains[name_key(cell(row, "grain"))].name),
-        ).size > 0)
   }
 
   key = @open_draft(row)
-  if book == :stock and @drafts[key].register.count is some(earlier) {
-    fail BadRow { message: "row {earlier.row} already has a count for this shop and grain" }
-  }
-
   @file(Row { book, key, entry: entry(row) })
 }
 
 fn Loader.file(edit self, row: Row) {
   proved require @drafts.has(row.key)
-  proved require row.book != :stock or @drafts[row.key].register.count is none
   claim @rows == old @rows + [row]
   claim identical(@shops, old @shops), identical(@grains, old @grains)
 
   edit draft = @drafts[row.key]
   match row.book {
-    :stock => draft.register.count = row.entry
+    :stock => draft.counts.push(row.entry)
     :deliveries => draft.deliveries.push(row.entry)
     :returns => draft.returns.push(row.entry)
   }
@@ -210,17 +200,21 @@ fn Loader.open_draft(edit self, row: csv.Reader) -> (Text, Text) {
   key
 }
 
-// Fails if there were problems with the rows, or if a day has two returns.
+// Fails if there were problems with the rows, or if a day has two counts or two returns.
 fn Loader.finish(self, earlier_problems: [Text]) -> District {
   claim succeeds
-    == (earlier_problems.is_empty()
-      and every _, draft in @drafts { draft.returns.all_distinct(day => day.date) })
+    == (earlier_problems.is_empty() and every _, draft in @drafts {
+      draft.counts.all_distinct(day => day.date) and draft.returns.all_distinct(day => day.date)
+    })
+
   claim if succeeds { result.rows == @rows }
 
   var drafts = @drafts.values()
   drafts.sort_by(draft => (draft.register.shop[..], draft.register.grain[..]))
   prove drafts.all_distinct(draft => (draft.register.shop, draft.register.grain))
-  problems = earlier_problems + drafts.flat_map(draft => repeated_returns(draft.returns))
+  problems = earlier_problems
+    + drafts.flat_map(draft => repeated_dates(:stock, "count", draft.counts))
+    + drafts.flat_map(draft => repeated_dates(:returns, "return", draft.returns))
   if not problems.is_empty() { fail BadInput { problems } }
 
   registers = drafts.map(draft => draft.finish())
@@ -234,10 +228,18 @@ fn Loader.finish(self, earlier_problems: [Text]) -> District {
 }
 
 fn Draft.finish(self) -> Register {
-  proved require @returns.all_distinct(day => day.date)
-  claim result == Register { ..@register, deliveries: result.deliveries, returns: result.returns }
+  proved require @counts.all_distinct(day => day.date), @returns.all_distinct(day => day.date)
+  claim result == Register {
+    ..@register,
+    counts: result.counts,
+    deliveries: result.deliveries,
+    returns: result.returns,
+  }
+
+  claim is_permutation(result.counts, @counts)
   claim is_permutation(result.deliveries, @deliveries), is_permutation(result.returns, @returns)
 
+  counts = @counts.sorted_by(count => count.date)
   deliveries = @deliveries.sorted_by(delivery => delivery.date)
   returns = @returns.sorted_by(day => day.date)
 
@@ -246,21 +248,21 @@ fn Draft.finish(self) -> Register {
 
   // The returns' dates are all different, so sorting puts each strictly after the last.
   prove every i in 1..returns.size { returns[i - 1].date < returns[i].date }
-  Register { ..@register, deliveries, returns }
+  Register { ..@register, counts, deliveries, returns }
 }
 
-fn repeated_returns(returns: [Entry]) -> List<Text> {
-  claim result.is_empty() == returns.all_distinct(day => day.date)
+fn repeated_dates(source: Sheet, noun: Str, days: [Entry]) -> List<Text> {
+  claim result.is_empty() == days.all_distinct(day => day.date)
 
   var problems = List<Text>(), first_rows = Map<Date, Size>()
-  for at, day in returns {
+  for at, day in days {
     invariant every date: Date {
-      first_rows.has(date) == returns[..at].any(day => day.date == date)
+      first_rows.has(date) == days[..at].any(day => day.date == date)
     }
 
     if first_rows.get(day.date) is some(first) {
-      message = "row {first} already has a return for this shop, grain and date"
-      problems.push("{Sheet.returns.file} row {day.row}: {message}")
+      message = "row {first} already has a {noun} for this shop, grain and date"
+      problems.push("{source.file} row {day.row}: {message}")
     } else {
       first_rows[day.date] = day.row
     }

@@ -39,7 +39,7 @@ test "the files become registers, in order of shop and date" {
     },
     rations: [35_000, 5000],
     household_rations: [35_000],
-    count: Entry { date: date("2026-03-01"), grams: 100_000, row: 2 },
+    counts: [Entry { date: date("2026-03-01"), grams: 100_000, row: 2 }],
     deliveries: [
       Entry { date: date("2026-03-02"), grams: 1000, row: 3 },
       Entry { date: date("2026-03-09"), grams: 2000, row: 2 },
@@ -88,9 +88,9 @@ test "each row of each file reaches its own register" (
   deliveries: DrawnRows,
   returns: DrawnRows,
 ) {
-  // A second count and a second return are bad rows, which other tests try.
+  // A second count or return for a day is a bad row, which other tests try.
   files = [
-    file_of(counts.group_by(row => row.key()).map((_, same) => same[0])),
+    file_of(counts.group_by(row => (row.key(), row.day)).map((_, same) => same[0])),
     file_of(deliveries),
     file_of(returns.group_by(row => (row.key(), row.day)).map((_, same) => same[0])),
   ]
@@ -125,7 +125,7 @@ test "each row of each file reaches its own register" (
       },
       rations: if grain == "rice" { [35_000] } else { [5000] },
       household_rations: if grain == "rice" { [35_000] } else { [] },
-      count: own[0].first(),
+      counts: own[0],
       deliveries: own[1],
       returns: own[2],
     }
@@ -190,8 +190,9 @@ test "bad shops, entitlements, closures and counts are refused" {
   ]
   expect problems_with(:closures, "shop,from,to\nA,2026-03-02,2026-03-01\n")
     == ["closures.csv row 2: the closure ends before it begins"]
-  expect problems_with(:stock, header + "A,rice,2026-03-01,1\nA,rice,2026-04-01,1\n")
-    == ["stock.csv row 3: row 2 already has a count for this shop and grain"]
+  counts = "A,rice,2026-03-01,1\nA,rice,2026-04-01,1\nB,rice,2026-03-01,1\na,RICE,2026-03-01,1\n"
+  expect problems_with(:stock, header + counts)
+    == ["stock.csv row 5: row 2 already has a count for this shop, grain and date"]
 }
 
 test "a file that isn't the right table is refused" {

@@ -126,6 +126,36 @@ test "a late delivery is said to cover just the month under review" with scenari
   })
 }
 
+test "short days that rest on different counts make separate findings" with scenarios {
+  with_district(() => {
+    write_file("d/stock.csv", header + "A,rice,2026-03-03,20\nA,rice,2026-03-01,60\n")
+    first = "on 1 day, by up to 10 kg. The count on 2026-03-01 was 60 kg (stock.csv row 3)."
+    second = "on 1 day, by up to 60 kg. The count on 2026-03-03 was 20 kg (stock.csv row 2)."
+    expect says(check_march(), "1. A rice: issues exceed stock Issues exceed stock {first}")
+    expect says(check_march(), "mistyped. rice: issues exceed stock Issues exceed stock {second}")
+
+    // This is dated after the second count, and is enough for just the first shortfall.
+    write_file("d/deliveries.csv", header + "A,rice,2026-03-05,10\n")
+    expect says(check_march(), "issues ahead of a delivery Issues exceed stock {first}")
+    expect says(check_march(), "issues exceed stock Issues exceed stock {second}")
+  })
+}
+
+test "each limit on stock goes by its own count" with scenarios {
+  with_district(() => {
+    write_file("d/stock.csv", header + "A,rice,2026-03-04,120\nA,rice,2026-03-03,200\n")
+    expect says(check_march(), "before the count in stock.csv: rice: A (2026-03-03) Copying")
+
+    counts = header + "A,rice,2026-02-02,200\nA,rice,2026-02-26,200\nA,rice,2026-03-03,130\n"
+    write_file("d/stock.csv", counts)
+    expect says(check_march(), "any shop Stock may be overstated")
+    expect says(check_march(), "have no return: rice: A (3 days from 2026-02-26) Copying")
+
+    write_file("d/stock.csv", counts + "A,rice,2026-03-01,200\n")
+    expect says(check_march(), "any shop Copying")
+  })
+}
+
 // Rows of returns on consecutive days.
 fn rows(shop: Str, first_day: Str, kilograms: [Int]) -> Text {
   days = rice_shop(shop, first_day, kilograms).returns

@@ -200,18 +200,11 @@ fn check(search: copies.Search, peers: [Peer], at: Size, last_day: Date) -> Chec
 
 fn check_stock(register: Register, month: YearMonth) -> Checked {
   claim are_fair(result.findings, register, month)
-  claim if register.count is some(count)
-      and not stock.short_days(register, count, month).is_empty() {
-    result.findings
-      == [stock_finding.describe(register, count, stock.short_days(register, count, month))]
-  } else {
-    result.findings.is_empty()
-  }
+  claim result.findings == shortfalls(register, month)
 
   // Every return of the month is checked, or a gap says why not.
   claim every day in register.returns {
-    if day.date.year_month() == month
-        and (register.count is not some(count) or day.date < count.date) {
+    if day.date.year_month() == month and register.count_for(day.date) is none {
       any gap in result.gaps {
         gap.reason is :no_count | :late_count and gaps.is_about(gap, register)
       }
@@ -223,34 +216,50 @@ fn check_stock(register: Register, month: YearMonth) -> Checked {
   // Stock is passed as fully checked just when it rests on a count and a return for every open day
   // from then until the month.
   claim result.gaps.is_empty()
-    == (register.count is some(count)
-      and not register.returns.any(day => day.date.year_month() == month and day.date < count.date)
-      and every date: Date {
-        if count.date <= date < month.first_day() and register.calendar.is_open(date) {
+    == (register.counts.first() is some(earliest)
+      and not register.returns.any(
+        day => day.date.year_month() == month and day.date < earliest.date
+      )
+      and (register.count_for(month.first_day()) is not some(opening) or every date: Date {
+        if opening.date <= date < month.first_day() and register.calendar.is_open(date) {
           register.returns.any(day => day.date == date)
         }
-      })
+      }))
 
-  count = register.count else return Checked { gaps: [gaps.of(register, :no_count)] }
-  var checked = Checked {}
-  if register.returns_in(month).any(day => day.date < count.date) {
-    checked.gaps.push(gaps.of(register, :late_count, "{count.date}"))
+  earliest = register.counts.first() else return Checked { gaps: [gaps.of(register, :no_count)] }
+  var checked = Checked { findings: shortfalls(register, month) }
+  if register.returns_in(month).any(day => day.date < earliest.date) {
+    checked.gaps.push(gaps.of(register, :late_count, "{earliest.date}"))
   }
 
   // Whatever was issued on these days is still in stock on paper, and can hide a shortfall.
+  opening = register.count_for(month.first_day()) else return checked
   missing =
-    register.missing_days(count.date, month.first_day()).filter(date => date < month.first_day())
+    register.missing_days(opening.date, month.first_day()).filter(date => date < month.first_day())
   if missing.first() is some(first) {
     detail = "{missing.size.with_noun("day", "days")} from {first}"
     checked.gaps.push(gaps.of(register, :missing_since_count, detail))
   }
 
-  short = stock.short_days(register, count, month)
-  if not short.is_empty() {
-    checked.findings.push(stock_finding.describe(register, count, short))
+  checked
+}
+
+// A finding for each count that has short days resting on it, in order of date.
+fn shortfalls(register: Register, month: YearMonth) -> List<Finding> {
+  spec all_short = stock.short_days(register, month)
+  spec cited =
+    register.counts.filter(count => stock.resting_on(register, count, all_short).size > 0)
+  claim are_fair(result, register, month)
+  claim result.size == cited.size
+  claim every at, count in cited {
+    result[at]
+      == stock_finding.describe(register, count, stock.resting_on(register, count, all_short))
   }
 
-  checked
+  short = stock.short_days(register, month)
+  register.counts
+    .filter(count => stock.resting_on(register, count, short).size > 0)
+    .map(count => stock_finding.describe(register, count, stock.resting_on(register, count, short)))
 }
 
 fn check_copies(search: copies.Search, at: Size) -> Checked {

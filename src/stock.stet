@@ -34,24 +34,33 @@ pub fn closing(register: Register, count: Entry, day: Date) -> Total {
     - total(register.returns, count.date, day)
 }
 
-// The month's returns that issue grain which the shop didn't have. A day's deliveries are taken
-// to come before its issues.
-pub fn short_days(register: Register, count: Entry, month: YearMonth) -> List<Entry> {
+// The month's returns that issue grain which the shop didn't have, going by the latest count. A
+// day's deliveries are taken to come before its issues.
+pub fn short_days(register: Register, month: YearMonth) -> List<Entry> {
   claim every day in result { register.returns.has(day) }
   claim every day in register.returns {
     result.has(day)
       == (day.date.year_month() == month
-        and day.date >= count.date
         and day.grams > 0
+        and register.count_for(day.date) is some(count)
         and weight(register.returns, count.date, day.date) > received(register, count, day.date))
   }
 
   register.returns.filter(day => {
     day.date.year_month() == month
-      and day.date >= count.date
       and day.grams > 0
+      and register.count_for(day.date) is some(count)
       and closing(register, count, day.date) < 0
   })
+}
+
+// Those of the days whose stock is carried from this count.
+pub fn resting_on(register: Register, count: Entry, days: [Entry]) -> List<Entry> {
+  claim every day: Entry {
+    result.has(day) == (days.has(day) and register.count_for(day.date) == count)
+  }
+
+  days.filter(day => register.count_for(day.date) == count)
 }
 
 // From any day to any later one, stock changes by just what came in and went out in between.
@@ -68,12 +77,27 @@ pub proof fn a_delivery_never_hurts(
   before: Register,
   after: Register,
   delivery: Entry,
+  month: YearMonth,
+) {
+  require after.counts == before.counts, after.returns == before.returns
+  require is_permutation(after.deliveries, before.deliveries + [delivery])
+  claim every day in short_days(after, month) { short_days(before, month).has(day) }
+}
+
+// Entering a count never changes which earlier days are short.
+pub proof fn a_count_leaves_earlier_days_alone(
+  before: Register,
+  after: Register,
   count: Entry,
   month: YearMonth,
 ) {
-  require after.returns == before.returns
-  require is_permutation(after.deliveries, before.deliveries + [delivery])
-  claim every day in short_days(after, count, month) { short_days(before, count, month).has(day) }
+  require after.deliveries == before.deliveries, after.returns == before.returns
+  require is_permutation(after.counts, before.counts + [count])
+  claim every day in before.returns {
+    if day.date < count.date {
+      short_days(after, month).has(day) == short_days(before, month).has(day)
+    }
+  }
 }
 
 pub const late_entry_days = 7
@@ -93,11 +117,12 @@ pub spec fn is_short(register: Register, count: Entry, early: [Entry], day: Entr
     > received(register, count, day.date) + in_next_week(register, early, day)
 }
 
-// What the report says: no day of the month would be short if this grain had arrived sooner.
+// No day of the month that rests on this count would be short if this grain had arrived sooner.
 pub proof fn late_deliveries_cover_the_month(register: Register, count: Entry, month: YearMonth) {
-  spec late = late_deliveries(register, count, short_days(register, count, month))
+  spec short = resting_on(register, count, short_days(register, month))
+  spec late = late_deliveries(register, count, short)
   claim late.is_empty() or every day in register.returns {
-    if day.date.year_month() == month and day.date >= count.date and day.grams > 0 {
+    if day.date.year_month() == month and register.count_for(day.date) == count and day.grams > 0 {
       not is_short(register, count, late, day)
     }
   }
