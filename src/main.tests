@@ -32,7 +32,7 @@ test "a month with nothing wrong exits with 0" with scenarios {
   report = """
     Ration returns for 2026-03
     2 returns from 1 shop, up to 2026-03-03
-    Settings: --round-batch 5 --min-run 5 --min-days 12 --min-peers 5
+    Settings: --round-batch 5 --min-run 5 --min-days 12 --min-peers 5 --allowance 5
 
     The checks found no reason for a second look.
 
@@ -316,6 +316,28 @@ test "bad input exits with 2, and gives no report" with scenarios {
     write_file("d/deliveries.csv", header + "B,rice,2026-03-05,1000\n")
     expect check_march()
       == refusal(`deliveries.csv row 2: shop should be listed in shops.csv, but is "B"`)
+  })
+}
+
+test "the allowance is a whole number from 0 to 1000, and ends the settings" with scenarios {
+  with_district(() => {
+    for rate in [0, 1000] {
+      expect check_march("--allowance {rate}").stdout.contains("5 --allowance {rate}\n")
+    }
+
+    for rate in ["1001", "-1", "2.5", "1e2", "five"] {
+      result = check_march("--allowance {rate}")
+      expect result.exit_code == 2 and result.stdout == "" and result.stderr.contains("allowance")
+    }
+  })
+}
+
+test "a second count for one date is bad input, even with the same weight" with scenarios {
+  with_district(() => {
+    counts = "A,rice,2026-03-02,1000\nA,rice,2026-03-03,825\nA,rice,2026-03-02,1000\n"
+    write_file("d/stock.csv", header + counts)
+    expect check_march()
+      == refusal("stock.csv row 4: row 2 already has a count for this shop, grain and date")
   })
 }
 

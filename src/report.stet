@@ -25,7 +25,7 @@ fn heading(review: Review) -> Text {
   [
     "Ration returns for {review.month}",
     "{review.return_count.with_noun("return", "returns")} from {review.shop_count.with_noun("shop", "shops")}, up to {review.last_day}",
-    "Settings: --round-batch {limits.round_batch} --min-run {limits.min_run} --min-days {limits.min_days} --min-peers {limits.min_peers}\n",
+    "Settings: --round-batch {limits.round_batch} --min-run {limits.min_run} --min-days {limits.min_days} --min-peers {limits.min_peers} --allowance {limits.allowance}\n",
   ].join("\n")
 }
 

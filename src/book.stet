@@ -1,0 +1,78 @@
+// Sets each stock count against the book: what the previous count and the records say it should be.
+import time { Date, YearMonth }
+import ./grams { Total }
+import ./register { Entry, Register }
+import ./stock
+
+// Grams for each kilogram that a shop had, for spillage and scales.
+pub type Rate = Int where 0 <= it <= 1000
+
+pub type Verdict = exact | within_allowance | missing | surplus
+
+pub data Comparison {
+  previous: Entry,
+  count: Entry,
+  delivered: Total,
+  issued: Total,
+  book: Total,  // It may be below zero.
+  allowance: Total,
+  verdict: Verdict,
+}
+
+// How far the count is under the book. It's negative for a surplus.
+pub fn Comparison.loss(self) -> Total { @book - @count.grams }
+
+// The weight of the entries from the day of one count through the day before the next.
+spec fn weight_between(entries: [Entry], previous: Entry, count: Entry) -> Int {
+  entries.sum(entry => if previous.date <= entry.date < count.date { entry.grams } else { 0 })
+}
+
+// The counts that the month judges, in order of date, each with the count before it.
+pub fn comparisons(register: Register, month: YearMonth, rate: Rate) -> List<Comparison> {
+  judged(register, month).map(((previous, count)) => compare(register, previous, count, rate))
+}
+
+// A count is as of the start of its day, so the one on April 1 closes March.
+fn judged(register: Register, month: YearMonth) -> List<(Entry, Entry)> {
+  var pairs = List<(Entry, Entry)>()
+  for at in 1..register.counts.size {
+    count = register.counts[at]
+    if day_before(count).year_month() == month { pairs.push((register.counts[at - 1], count)) }
+  }
+
+  pairs
+}
+
+fn day_before(count: Entry) -> Date {
+  count.date.plus_days(-1) else panic("there's an earlier count")
+}
+
+fn compare(register: Register, previous: Entry, count: Entry, rate: Rate) -> Comparison {
+  claim result.previous == previous, result.count == count
+  claim result.delivered == weight_between(register.deliveries, previous, count)
+  claim result.issued == weight_between(register.returns, previous, count)
+  claim result.book == previous.grams + result.delivered - result.issued
+  claim 0 <= (previous.grams + result.delivered) * rate - result.allowance * 1000 < 1000
+
+  claim (result.verdict == :exact) == (count.grams == result.book)
+  claim (result.verdict == :surplus) == (count.grams > result.book + result.allowance)
+  claim (result.verdict == :missing) == (count.grams < result.book - result.allowance)
+
+  last_day = day_before(count)
+  delivered = stock.total(register.deliveries, previous.date, last_day)
+  issued = stock.total(register.returns, previous.date, last_day)
+  book = previous.grams + delivered - issued
+  allowance = (previous.grams + delivered) * rate / 1000
+  loss = book - count.grams
+  verdict: Verdict = if loss == 0 {
+    :exact
+  } else if loss.abs() <= allowance {
+    :within_allowance
+  } else if loss < 0 {
+    :surplus
+  } else {
+    :missing
+  }
+
+  Comparison { previous, count, delivered, issued, book, allowance, verdict }
+}
