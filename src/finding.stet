@@ -2,12 +2,14 @@
 import ./register { Entry }
 import ./sheet { Sheet }
 
-// The points decide the order of visits.
+// The points decide the order of visits. A shop's findings are printed in this order.
 pub table Kind    | points: Int | label: Str {
+  missing         | 4           | "grain missing at a count"
   shortfall       | 3           | "issues exceed stock"
   copied          | 3           | "copied run"
   uniform         | 2           | "uniform figures"
   brief_shortfall | 1           | "issues ahead of a delivery"
+  surplus         | 1           | "more grain than the book"
 }
 
 pub data Finding {

@@ -156,6 +156,16 @@ test "each limit on stock goes by its own count" with scenarios {
   })
 }
 
+test "a count names a shop only beyond the allowance that's given" with scenarios {
+  with_district(() => {
+    write_file("d/stock.csv", header + "A,rice,2026-03-01,200\nA,rice,2026-03-04,48\n")
+    expect check_march("--allowance 9").exit_code == 1
+    result = check_march("--allowance 10")
+    expect result.exit_code == 0
+    expect says(result, "no more than the allowance: rice: A (2 kg under on 2026-03-04)")
+  })
+}
+
 // Rows of returns on consecutive days.
 fn rows(shop: Str, first_day: Str, kilograms: [Int]) -> Text {
   days = rice_shop(shop, first_day, kilograms).returns

@@ -18,10 +18,12 @@ spec fn points_for(findings: [Finding], kind: Kind, points: Int) -> Int {
 
 fn Suspect.points(self) -> Int {
   claim result
-    == points_for(@findings, :shortfall, 3)
+    == points_for(@findings, :missing, 4)
+      + points_for(@findings, :shortfall, 3)
       + points_for(@findings, :copied, 3)
       + points_for(@findings, :uniform, 2)
       + points_for(@findings, :brief_shortfall, 1)
+      + points_for(@findings, :surplus, 1)
 
   @kinds().sum(kind => kind.points)
 }

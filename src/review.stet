@@ -1,7 +1,9 @@
 // Runs every check on one month of a district's returns.
 import time { Date, YearMonth }
+import ./book { Comparison }
 import ./copies
 import ./copy_finding
+import ./count_finding
 import ./district { District }
 import ./finding { Finding }
 import ./gaps { Gap }
@@ -29,10 +31,13 @@ spec fn is_about(finding: Finding, register: Register) -> Bool {
   finding.shop == register.shop and finding.grain == register.grain
 }
 
-// Each finding names this register and has innocent explanations. With no returns, there are none.
+// Each finding names this register and has innocent explanations. With no returns, only a count can
+// give one.
 spec fn are_fair(findings: [Finding], register: Register, month: YearMonth) -> Bool {
-  (findings.size == 0 or has_returns(register, month)) and every finding in findings {
-    is_about(finding, register) and finding.explanations.size > 0
+  every finding in findings {
+    is_about(finding, register)
+      and finding.explanations.size > 0
+      and (finding.kind is :missing | :surplus or has_returns(register, month))
   }
 }
 
@@ -163,38 +168,77 @@ proof fn joining_keeps_each_part(registers: [Register], parts: [Checked]) {
   if parts.size > 0 { joining_keeps_each_part(registers, parts[..parts.size - 1]) }
 }
 
-// Runs the three checks on one of the search's registers.
+// Runs the four checks on one of the search's registers.
 fn check(search: copies.Search, peers: [Peer], at: Size, last_day: Date) -> Checked {
   proved require at < search.registers.size, peers.all_distinct(peer => (peer.shop, peer.grain))
   spec own = search.registers[at]
   spec month = search.standard.month
   spec thresholds = search.standard.thresholds
+  spec counted = check_counts(own, month, thresholds.allowance)
   claim are_fair(result.findings, own, month)
-  claim has_returns(own, month) or result.gaps == [gaps.of(own, :no_returns)]
   claim if has_returns(own, month) {
     spec first = check_stock(own, month)
     spec second = check_copies(search, at)
     spec third = check_uniformity(own, peers, month, thresholds)
-    result.findings == first.findings + second.findings + third.findings
+    result.findings == counted.findings + first.findings + second.findings + third.findings
       and result.gaps
-        == gaps.in_returns(own, month, last_day) + first.gaps + second.gaps + third.gaps
+        == counted.gaps
+          + gaps.in_returns(own, month, last_day)
+          + first.gaps
+          + second.gaps
+          + third.gaps
+  } else {
+    result.findings == counted.findings
+      and result.gaps == counted.gaps + [gaps.of(own, :no_returns)]
   }
 
   register = search.registers[at]
   standard = search.standard
+  of_counts = check_counts(register, standard.month, standard.thresholds.allowance)
   if register.returns_in(standard.month).is_empty() {
-    return Checked { gaps: [gaps.of(register, :no_returns)] }
+    return Checked { ..of_counts, gaps: of_counts.gaps + [gaps.of(register, :no_returns)] }
   }
 
   of_stock = check_stock(register, standard.month)
   of_copies = check_copies(search, at)
   of_spread = check_uniformity(register, peers, standard.month, standard.thresholds)
   Checked {
-    findings: of_stock.findings + of_copies.findings + of_spread.findings,
-    gaps: gaps.in_returns(register, standard.month, last_day)
+    findings: of_counts.findings + of_stock.findings + of_copies.findings + of_spread.findings,
+    gaps: of_counts.gaps
+      + gaps.in_returns(register, standard.month, last_day)
       + of_stock.gaps
       + of_copies.gaps
       + of_spread.gaps,
+  }
+}
+
+fn check_counts(register: Register, month: YearMonth, rate: book.Rate) -> Checked {
+  spec judged = book.comparisons(register, month, rate).map(it => check_count(register, it))
+  claim are_fair(result.findings, register, month)
+  claim result.findings == judged.flat_map(part => part.findings)
+  claim result.gaps == judged.flat_map(part => part.gaps)
+
+  parts = book.comparisons(register, month, rate).map(it => check_count(register, it))
+  Checked {
+    findings: parts.flat_map(part => part.findings),
+    gaps: parts.flat_map(part => part.gaps),
+  }
+}
+
+fn check_count(register: Register, comparison: Comparison) -> Checked {
+  // A difference is reported just once, and an exact match isn't mentioned.
+  claim result.findings.size + result.gaps.size == if comparison.verdict == :exact { 0 } else { 1 }
+  claim (result.findings.size == 1) == (comparison.verdict is :missing | :surplus)
+  claim every finding in result.findings { finding == count_finding.describe(register, comparison) }
+  claim every gap in result.gaps {
+    gaps.is_about(gap, register) and gap.detail == count_finding.detail(comparison)
+  }
+
+  detail = count_finding.detail(comparison)
+  match comparison.verdict {
+    :exact => Checked {}
+    :within_allowance => Checked { gaps: [gaps.of(register, :within_allowance, detail)] }
+    :missing | :surplus => Checked { findings: [count_finding.describe(register, comparison)] }
   }
 }
 

@@ -1,0 +1,67 @@
+// Puts a count's difference from the book into words, with the arithmetic behind it.
+import ./book { Comparison }
+import ./finding { Finding, cite }
+import ./grams { kg }
+import ./register { Entry, Register }
+import ./sheet { Sheet }
+
+pub fn describe(register: Register, comparison: Comparison) -> Finding {
+  require comparison.verdict is :missing | :surplus
+  claim result.shop == register.shop, result.grain == register.grain
+  claim result.days == 0, result.explanations.size > 0
+  claim result.kind == if comparison.verdict == :missing { :missing } else { :surplus }
+
+  is_missing = comparison.verdict == :missing
+  Finding {
+    shop: register.shop,
+    grain: register.grain,
+    kind: if is_missing { :missing } else { :surplus },
+    days: 0,
+    summary: "The count on {comparison.count.date} is {difference(comparison)} the book. "
+      + "The allowance is {kg(comparison.allowance)} kg.",
+    cells: [
+      ["Item", "Weight, kg", "Rows"],
+      count_row(comparison.previous),
+      ["Delivered", kg(comparison.delivered), source(:deliveries, register.deliveries, comparison)],
+      ["Issued", kg(comparison.issued), source(:returns, register.returns, comparison)],
+      ["Book", kg(comparison.book), ""],
+      count_row(comparison.count),
+    ],
+    explanations: if is_missing { explain_loss() } else { explain_surplus() },
+  }
+}
+
+// How a difference is listed among the limits, as in "7.5 kg under on 2026-03-04".
+pub fn detail(comparison: Comparison) -> Text {
+  "{difference(comparison)} on {comparison.count.date}"
+}
+
+fn difference(comparison: Comparison) -> Text {
+  loss = comparison.loss()
+  "{kg(loss.abs())} kg {if loss > 0 { "under" } else { "over" }}"
+}
+
+fn count_row(count: Entry) -> List<Text> {
+  ["Count on {count.date}", kg(count.grams), cite(:stock, [count])]
+}
+
+fn source(sheet: Sheet, entries: [Entry], comparison: Comparison) -> Text {
+  between = entries.filter(entry => comparison.previous.date <= entry.date < comparison.count.date)
+  if between.is_empty() { "" } else { cite(sheet, between) }
+}
+
+fn explain_loss() -> List<Text> {
+  [
+    "Grain may have spoiled, or been lent to another shop, with no record.",
+    "A delivery may have been entered twice, or under the wrong date or shop.",
+    "A count may be wrong, or may have been taken after the day's issues began.",
+  ]
+}
+
+fn explain_surplus() -> List<Text> {
+  [
+    "A delivery may have been entered late, under another shop or not at all.",
+    "Grain may have been entered as issued before it was collected.",
+    "A count may be wrong, or may have been taken after the day's delivery.",
+  ]
+}

@@ -1,0 +1,207 @@
+// Whole reports on districts whose shops were counted more than once.
+import time { YearMonth }
+import ./district
+import ./helpers { march }
+import ./report
+import ./review
+import ./thresholds { Thresholds }
+
+// The rows of a district's files. Its shops open from Monday to Saturday, and issue rice.
+data Records {
+  shops: List<Text>,
+  closures: Text = "",
+  counts: Text,
+  deliveries: Text = "",
+  returns: Text,
+}
+
+fn Records.report(self, month: YearMonth = march, allowance: book.Rate = 5) -> Text {
+  loaded = district.load(which => match which {
+    :shops => "shop,open_days\n" + @shops.map(shop => "{shop},Mon-Sat\n").join("")
+    :closures => "shop,from,to\n{@closures}"
+    :entitlements => "grain,kg\nrice,35\n"
+    :stock => "shop,grain,date,kg\n{@counts}"
+    :deliveries => "shop,grain,date,kg\n{@deliveries}"
+    :returns => "shop,grain,date,kg\n{@returns}"
+  })
+
+  report.text(review.run(loaded, month, Thresholds { allowance }) else panic("there are returns"))
+}
+
+test "a count is a finding, a limit or nothing, by how far it is from the book" {
+  counts = """
+    Amba,rice,2026-03-04,1142.699
+    Belur,rice,2026-03-04,1142.698
+    Chandor,rice,2026-03-04,1157.7
+    Devli,rice,2026-03-04,1150.199
+    Amba,rice,2026-03-02,1000.199
+    Belur,rice,2026-03-02,1000.199
+    Chandor,rice,2026-03-02,1000.199
+    Devli,rice,2026-03-02,1000.199
+    """
+  deliveries = """
+    Amba,rice,2026-03-02,500
+    Amba,rice,2026-03-04,900
+    Belur,rice,2026-03-02,500
+    Belur,rice,2026-03-04,900
+    Chandor,rice,2026-03-02,500
+    Chandor,rice,2026-03-04,900
+    Devli,rice,2026-03-02,500
+    Devli,rice,2026-03-04,900
+    """
+  returns = """
+    Amba,rice,2026-03-02,175
+    Amba,rice,2026-03-03,175
+    Amba,rice,2026-03-04,350
+    Belur,rice,2026-03-02,175
+    Belur,rice,2026-03-03,175
+    Belur,rice,2026-03-04,350
+    Chandor,rice,2026-03-02,175
+    Chandor,rice,2026-03-03,175
+    Chandor,rice,2026-03-04,350
+    Devli,rice,2026-03-02,175
+    Devli,rice,2026-03-03,175
+    Devli,rice,2026-03-04,350
+    """
+  records = Records { shops: ["Amba", "Belur", "Chandor", "Devli"], counts, deliveries, returns }
+  expected = """
+    Ration returns for 2026-03
+    12 returns from 4 shops, up to 2026-03-04
+    Settings: --round-batch 5 --min-run 5 --min-days 12 --min-peers 5 --allowance 5
+
+    Reasons for a second look at 2 shops, strongest first. None is proof of wrongdoing.
+
+      Rank  Shop     Reasons
+         1  Belur    grain missing at a count
+         2  Chandor  more grain than the book
+
+    1. Belur
+
+      rice: grain missing at a count
+        The count on 2026-03-04 is 7.501 kg under the book. The allowance is 7.5 kg.
+
+          Item                 Weight, kg  Rows
+          Count on 2026-03-02   1,000.199  stock.csv row 7
+          Delivered                   500  deliveries.csv row 4
+          Issued                      350  returns.csv rows 5-6
+          Book                  1,150.199
+          Count on 2026-03-04   1,142.698  stock.csv row 3
+
+        Innocent explanations to check:
+        - Grain may have spoiled, or been lent to another shop, with no record.
+        - A delivery may have been entered twice, or under the wrong date or shop.
+        - A count may be wrong, or may have been taken after the day's issues began.
+
+    2. Chandor
+
+      rice: more grain than the book
+        The count on 2026-03-04 is 7.501 kg over the book. The allowance is 7.5 kg.
+
+          Item                 Weight, kg  Rows
+          Count on 2026-03-02   1,000.199  stock.csv row 8
+          Delivered                   500  deliveries.csv row 6
+          Issued                      350  returns.csv rows 8-9
+          Book                  1,150.199
+          Count on 2026-03-04     1,157.7  stock.csv row 4
+
+        Innocent explanations to check:
+        - A delivery may have been entered late, under another shop or not at all.
+        - Grain may have been entered as issued before it was collected.
+        - A count may be wrong, or may have been taken after the day's delivery.
+
+    Limits of this review, which don't count against any shop
+
+      Counts that differ from the book by no more than the allowance:
+        rice: Amba (7.5 kg under on 2026-03-04)
+
+      Copying may be missed, as the month has too few different figures that count:
+        rice: Amba, Belur, Chandor, Devli
+
+      Uniformity not checked, as grain was issued on too few open days:
+        rice: Amba, Belur, Chandor, Devli
+
+    """
+  expect records.report() == expected
+}
+
+test "a book may be below zero, and its surplus comes after each count's short days" {
+  counts = """
+    Amba,rice,2026-03-02,100
+    Amba,rice,2026-03-04,0
+    """
+  deliveries = "Amba,rice,2026-03-05,300"
+  returns = """
+    Amba,rice,2026-03-02,175
+    Amba,rice,2026-03-03,175
+    Amba,rice,2026-03-04,0
+    Amba,rice,2026-03-05,175
+    Amba,rice,2026-03-06,175
+    """
+  records = Records { shops: ["Amba"], counts, deliveries, returns }
+  expected = """
+    Ration returns for 2026-03
+    5 returns from 1 shop, up to 2026-03-06
+    Settings: --round-batch 5 --min-run 5 --min-days 12 --min-peers 5 --allowance 5
+
+    Reasons for a second look at 1 shop, strongest first. None is proof of wrongdoing.
+
+      Rank  Shop  Reasons
+         1  Amba  issues exceed stock, issues ahead of a delivery, more grain than the book
+
+    1. Amba
+
+      rice: issues exceed stock
+        Issues exceed stock on 1 day, by up to 50 kg. The count on 2026-03-04 was 0 kg (stock.csv
+        row 3). From then until 2026-03-06 began, 300 kg came in (deliveries.csv row 2) and 175 kg
+        went out (returns.csv rows 4-5), leaving 125 kg.
+
+          Date        In, kg  Out, kg  Stock, kg  Rows
+          2026-03-06       0      175        -50  returns.csv row 6
+
+        Innocent explanations to check:
+        - A delivery may have been entered late, under another shop or not at all. None is on record
+          after 2026-03-06.
+        - Grain lent by another shop may not have been recorded as a delivery.
+        - The count may be too low, or a return may have been mistyped.
+
+      rice: issues ahead of a delivery
+        Issues exceed stock on 2 days, by up to 250 kg. The count on 2026-03-02 was 100 kg
+        (stock.csv row 2). From then until 2026-03-02 began, 0 kg came in and 0 kg went out, leaving
+        100 kg.
+
+          Date        In, kg  Out, kg  Stock, kg  Rows
+          2026-03-02       0      175        -75  returns.csv row 2
+          2026-03-03       0      175       -250  returns.csv row 3
+
+        Innocent explanations to check:
+        - A delivery may have been entered late. No day of the month would be short if this grain
+          had arrived up to 7 days sooner: 300 kg dated 2026-03-05 (deliveries.csv row 2).
+        - Grain lent by another shop may not have been recorded as a delivery.
+        - The count may be too low, or a return may have been mistyped.
+
+      rice: more grain than the book
+        The count on 2026-03-04 is 250 kg over the book. The allowance is 0.5 kg.
+
+          Item                 Weight, kg  Rows
+          Count on 2026-03-02         100  stock.csv row 2
+          Delivered                     0
+          Issued                      350  returns.csv rows 2-3
+          Book                       -250
+          Count on 2026-03-04           0  stock.csv row 3
+
+        Innocent explanations to check:
+        - A delivery may have been entered late, under another shop or not at all.
+        - Grain may have been entered as issued before it was collected.
+        - A count may be wrong, or may have been taken after the day's delivery.
+
+    Limits of this review, which don't count against any shop
+
+      Copying may be missed, as the month has too few different figures that count:
+        rice: Amba
+
+      Uniformity not checked, as grain was issued on too few open days:
+        rice: Amba
+
+    """
+  expect records.report() == expected
+}
