@@ -1,13 +1,18 @@
 // Sets each stock count against the book: what the previous count and the records say it should be.
 import time { Date, YearMonth }
-import ./grams { Total }
+import ./grams { Grams, Total }
 import ./register { Entry, Register }
 import ./stock
 
 // Grams for each kilogram that a shop had, for spillage and scales.
 pub type Rate = Int where 0 <= it <= 1000
 
-pub type Verdict = exact | within_allowance | missing | surplus
+pub type Verdict =
+  | exact
+  | within_allowance
+  | may_be_unfiled  // A loss beyond the allowance, which days with no return may explain.
+  | missing
+  | surplus
 
 pub data Comparison {
   previous: Entry,
@@ -16,6 +21,7 @@ pub data Comparison {
   issued: Total,
   book: Total,  // It may be below zero.
   allowance: Total,
+  unfiled_days: Size,  // The open days in the book's span that have no return.
   verdict: Verdict,
 }
 
@@ -53,16 +59,22 @@ fn compare(register: Register, previous: Entry, count: Entry, rate: Rate) -> Com
   claim result.issued == weight_between(register.returns, previous, count)
   claim result.book == previous.grams + result.delivered - result.issued
   claim 0 <= (previous.grams + result.delivered) * rate - result.allowance * 1000 < 1000
+  claim result.unfiled_days == register.missing_days(previous.date, day_before(count)).size
 
   claim (result.verdict == :exact) == (count.grams == result.book)
   claim (result.verdict == :surplus) == (count.grams > result.book + result.allowance)
-  claim (result.verdict == :missing) == (count.grams < result.book - result.allowance)
+  claim (result.verdict is :missing | :may_be_unfiled)
+    == (count.grams < result.book - result.allowance)
+  claim (result.verdict == :missing)
+    == (result.book - count.grams
+      > result.allowance + result.unfiled_days * largest_return(register, count))
 
   last_day = day_before(count)
   delivered = stock.total(register.deliveries, previous.date, last_day)
   issued = stock.total(register.returns, previous.date, last_day)
   book = previous.grams + delivered - issued
   allowance = (previous.grams + delivered) * rate / 1000
+  unfiled_days = register.missing_days(previous.date, last_day).size
   loss = book - count.grams
   verdict: Verdict = if loss == 0 {
     :exact
@@ -70,9 +82,22 @@ fn compare(register: Register, previous: Entry, count: Entry, rate: Rate) -> Com
     :within_allowance
   } else if loss < 0 {
     :surplus
+  } else if loss <= allowance + Total(unfiled_days) * largest_return(register, count) {
+    :may_be_unfiled
   } else {
     :missing
   }
 
-  Comparison { previous, count, delivered, issued, book, allowance, verdict }
+  Comparison { previous, count, delivered, issued, book, allowance, unfiled_days, verdict }
+}
+
+// The most that the shop issued on any day before the count, or 0 if it has no such return.
+fn largest_return(register: Register, count: Entry) -> Grams {
+  claim every day in register.returns {
+    if day.date < count.date { day.grams <= result }
+  }
+
+  claim result == 0 or any day in register.returns { day.date < count.date and day.grams == result }
+
+  register.returns.filter(day => day.date < count.date).map(day => day.grams).max() else 0
 }

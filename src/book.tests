@@ -1,7 +1,8 @@
-import ./helpers { entry, march }
+import ./calendar { Calendar }
+import ./helpers { date, entry, march }
 
 // The book on March 4 is 1,150.199 kg, and 5 g a kilogram allows 7.500995 kg.
-fn counted(grams: Int) -> Register {
+fn weighing(grams: Int) -> Register {
   Register {
     shop: "A",
     grain: "rice",
@@ -16,15 +17,15 @@ fn verdicts(register: Register, rate: Rate = 5) -> List<Verdict> {
 }
 
 test "the allowance is rounded down, and a gram beyond it is a finding" {
-  expect verdicts(counted(1_150_199)) == [:exact]
-  expect verdicts(counted(1_150_199 + each(-7500, -1, 1, 7500))) == [:within_allowance]
-  expect verdicts(counted(1_150_199 - 7501)) == [:missing]
-  expect verdicts(counted(1_150_199 + 7501)) == [:surplus]
+  expect verdicts(weighing(1_150_199)) == [:exact]
+  expect verdicts(weighing(1_150_199 + each(-7500, -1, 1, 7500))) == [:within_allowance]
+  expect verdicts(weighing(1_150_199 - 7501)) == [:missing]
+  expect verdicts(weighing(1_150_199 + 7501)) == [:surplus]
 }
 
 test "the allowance may be nothing, or all that the shop had" {
-  expect verdicts(counted(1_150_198), 0) == [:missing]
-  expect verdicts(counted(0), 1000) == [:within_allowance]
+  expect verdicts(weighing(1_150_198), 0) == [:missing]
+  expect verdicts(weighing(0), 1000) == [:within_allowance]
 }
 
 test "a count is judged in the month that holds the day before it" {
@@ -35,8 +36,8 @@ test "a count is judged in the month that holds the day before it" {
 }
 
 test "the earliest count isn't judged" {
-  expect verdicts(Register { ..counted(0), counts: [entry("2026-03-04", 0)] }).is_empty()
-  expect verdicts(Register { ..counted(0), counts: [] }).is_empty()
+  expect verdicts(Register { ..weighing(0), counts: [entry("2026-03-04", 0)] }).is_empty()
+  expect verdicts(Register { ..weighing(0), counts: [] }).is_empty()
 }
 
 test "the largest weights give an exact book and allowance" {
@@ -45,4 +46,59 @@ test "the largest weights give an exact book and allowance" {
   comparison = compare(register, most, entry("2026-03-03", 0), 1000)
   expect comparison.book == i128(Int.max_value()) * 3
   expect comparison.allowance == comparison.book
+}
+
+test "a day with no return is allowed the largest return before the count, however old" {
+  returns = [entry("2025-06-01", 300), entry("2026-03-02", 100), entry("2026-03-05", 900)]
+  for (grams, verdict) in [(295, Verdict.may_be_unfiled), (294, :missing), (906, :surplus)] {
+    counts = [entry("2026-03-02", 1000), entry("2026-03-05", grams)]
+    expect verdicts(Register { shop: "A", grain: "rice", counts, returns }) == [verdict]
+  }
+}
+
+// What a day had: a count at its start, a delivery and a return.
+data Day { counted: u8?, delivered: u8, issued: u8? }
+type Days = List<Day> where it.size <= 40
+
+test "agrees with a book that's kept day by day" (days: Days, rate: Rate, is_early: Bool) {
+  start = date(if is_early { "2026-02-26" } else { "2026-03-26" })
+  var register = Register {
+    shop: "A",
+    grain: "rice",
+    calendar: Calendar { weekdays: [1, 2, 4, 5] },
+  }
+
+  var had = 0, balance = 0, unfiled = 0, largest = 0, expected = List<(Date, Total, Int, Verdict)>()
+  for at, Day { counted, delivered, issued } in days {
+    day = start.plus_days(at) else panic("too many days")
+    if counted is some(grams) {
+      if not register.counts.is_empty() and date("2026-03-02") <= day <= date("2026-04-01") {
+        (loss, allowed) = (balance - grams, had * rate / 1000)
+        var verdict: Verdict = if loss == 0 { :exact } else { :within_allowance }
+        if -loss > allowed { verdict = :surplus }
+        if loss > allowed { verdict = :may_be_unfiled }
+        if loss > allowed + unfiled * largest { verdict = :missing }
+        expected.push((day, loss, unfiled, verdict))
+      }
+
+      register.counts.push(Entry { date: day, grams, row: at })
+      had = grams
+      balance = grams
+      unfiled = 0
+    }
+
+    register.deliveries.push(Entry { date: day, grams: delivered, row: at })
+    had += delivered
+    balance += delivered
+    if issued is some(grams) {
+      register.returns.push(Entry { date: day, grams, row: at })
+      balance -= grams
+      largest = max(largest, grams)
+    } else if day.weekday() is 1 | 2 | 4 | 5 {
+      unfiled += 1
+    }
+  }
+
+  found = comparisons(register, march, rate)
+  expect found.map(it => (it.count.date, it.loss(), Int(it.unfiled_days), it.verdict)) == expected
 }

@@ -27,7 +27,11 @@ pub fn describe(register: Register, comparison: Comparison) -> Finding {
       ["Book", kg(comparison.book), ""],
       count_row(comparison.count),
     ],
-    explanations: if is_missing { explain_loss() } else { explain_surplus() },
+    explanations: if is_missing {
+      explain_loss(comparison.unfiled_days)
+    } else {
+      explain_surplus()
+    },
   }
 }
 
@@ -50,12 +54,19 @@ fn source(sheet: Sheet, entries: [Entry], comparison: Comparison) -> Text {
   if between.is_empty() { "" } else { cite(sheet, between) }
 }
 
-fn explain_loss() -> List<Text> {
-  [
+fn explain_loss(unfiled_days: Size) -> List<Text> {
+  var texts: List<Text> = [
     "Grain may have spoiled, or been lent to another shop, with no record.",
     "A delivery may have been entered twice, or under the wrong date or shop.",
     "A count may be wrong, or may have been taken after the day's issues began.",
   ]
+
+  if unfiled_days > 0 {
+    days = unfiled_days.with_noun("open day", "open days")
+    texts.insert(0, "Grain may have been issued on {days} with no return.")
+  }
+
+  texts
 }
 
 fn explain_surplus() -> List<Text> {

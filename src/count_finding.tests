@@ -205,3 +205,98 @@ test "a book may be below zero, and its surplus comes after each count's short d
     """
   expect records.report() == expected
 }
+
+test "missing returns may explain a loss, but never a surplus" {
+  closures = ",2026-03-05,2026-03-05"
+  counts = """
+    Amba,rice,2026-03-02,2000
+    Belur,rice,2026-03-02,2000
+    Chandor,rice,2026-03-02,2000
+    Amba,rice,2026-03-09,765
+    Belur,rice,2026-03-09,764.999
+    Chandor,rice,2026-03-09,1500
+    """
+  returns = """
+    Amba,rice,2026-03-02,350
+    Amba,rice,2026-03-03,175
+    Amba,rice,2026-03-04,0
+    Amba,rice,2026-03-09,700
+    Belur,rice,2026-03-02,350
+    Belur,rice,2026-03-03,175
+    Belur,rice,2026-03-04,0
+    Belur,rice,2026-03-09,700
+    Chandor,rice,2026-03-02,350
+    Chandor,rice,2026-03-03,175
+    Chandor,rice,2026-03-04,0
+    Chandor,rice,2026-03-09,700
+    """
+  records = Records { shops: ["Amba", "Belur", "Chandor"], closures, counts, returns }
+  expected = """
+    Ration returns for 2026-03
+    12 returns from 3 shops, up to 2026-03-09
+    Settings: --round-batch 5 --min-run 5 --min-days 12 --min-peers 5 --allowance 5
+
+    Reasons for a second look at 2 shops, strongest first. None is proof of wrongdoing.
+
+      Rank  Shop     Reasons
+         1  Belur    grain missing at a count
+         2  Chandor  more grain than the book
+
+    1. Belur
+
+      rice: grain missing at a count
+        The count on 2026-03-09 is 710.001 kg under the book. The allowance is 10 kg.
+
+          Item                 Weight, kg  Rows
+          Count on 2026-03-02       2,000  stock.csv row 3
+          Delivered                     0
+          Issued                      525  returns.csv rows 6-8
+          Book                      1,475
+          Count on 2026-03-09     764.999  stock.csv row 6
+
+        Innocent explanations to check:
+        - Grain may have been issued on 2 open days with no return.
+        - Grain may have spoiled, or been lent to another shop, with no record.
+        - A delivery may have been entered twice, or under the wrong date or shop.
+        - A count may be wrong, or may have been taken after the day's issues began.
+
+    2. Chandor
+
+      rice: more grain than the book
+        The count on 2026-03-09 is 25 kg over the book. The allowance is 10 kg.
+
+          Item                 Weight, kg  Rows
+          Count on 2026-03-02       2,000  stock.csv row 4
+          Delivered                     0
+          Issued                      525  returns.csv rows 10-12
+          Book                      1,475
+          Count on 2026-03-09       1,500  stock.csv row 7
+
+        Innocent explanations to check:
+        - A delivery may have been entered late, under another shop or not at all.
+        - Grain may have been entered as issued before it was collected.
+        - A count may be wrong, or may have been taken after the day's delivery.
+
+    Limits of this review, which don't count against any shop
+
+      Open days with no return, taken as nothing issued:
+        rice: Amba (2 days), Belur (2 days), Chandor (2 days)
+
+      Counts under the book, which open days with no return may explain:
+        rice: Amba (710 kg under on 2026-03-09)
+
+      Copying may be missed, as the month has too few different figures that count:
+        rice: Amba, Belur, Chandor
+
+      Uniformity not checked, as grain was issued on too few open days:
+        rice: Amba, Belur, Chandor
+
+    """
+  expect records.report() == expected
+}
+
+test "one day with no return is given in the singular" {
+  counts = "Amba,rice,2026-03-02,1000\nAmba,rice,2026-03-04,0"
+  records = Records { shops: ["Amba"], counts, returns: "Amba,rice,2026-03-02,175" }
+  expect records.report().contains("- Grain may have been issued on 1 open day with no return.")
+}

@@ -11,6 +11,7 @@ pub table Reason      | heading: Str {
   late_count          | "Stock not checked before the count in stock.csv"
   missing_since_count | "Stock may be overstated, as open days between the count and the month have no return"
   within_allowance    | "Counts that differ from the book by no more than the allowance"
+  may_be_unfiled      | "Counts under the book, which open days with no return may explain"
   too_few_figures     | "Copying may be missed, as the month has too few different figures that count"
   too_few_days        | "Uniformity not checked, as grain was issued on too few open days"
   too_few_ordinary    | "Uniformity not checked, as too few days are left once standard figures are set aside"

@@ -238,6 +238,7 @@ fn check_count(register: Register, comparison: Comparison) -> Checked {
   match comparison.verdict {
     :exact => Checked {}
     :within_allowance => Checked { gaps: [gaps.of(register, :within_allowance, detail)] }
+    :may_be_unfiled => Checked { gaps: [gaps.of(register, :may_be_unfiled, detail)] }
     :missing | :surplus => Checked { findings: [count_finding.describe(register, comparison)] }
   }
 }
