@@ -10,6 +10,8 @@ pub fn describe(register: Register, comparison: Comparison) -> Finding {
   claim result.shop == register.shop, result.grain == register.grain
   claim result.days == 0, result.explanations.size > 0
   claim result.kind == if comparison.verdict == :missing { :missing } else { :surplus }
+  claim result.grams_missing
+    == if result.kind == :missing { comparison.book - comparison.count.grams } else { 0 }
 
   is_missing = comparison.verdict == :missing
   Finding {
@@ -17,6 +19,7 @@ pub fn describe(register: Register, comparison: Comparison) -> Finding {
     grain: register.grain,
     kind: if is_missing { :missing } else { :surplus },
     days: 0,
+    grams_missing: if is_missing { comparison.loss() } else { 0 },
     summary: "The count on {comparison.count.date} is {difference(comparison)} the book. "
       + "The allowance is {kg(comparison.allowance)} kg.",
     cells: [

@@ -300,3 +300,245 @@ test "one day with no return is given in the singular" {
   records = Records { shops: ["Amba"], counts, returns: "Amba,rice,2026-03-02,175" }
   expect records.report().contains("- Grain may have been issued on 1 open day with no return.")
 }
+
+// Amba is counted around both ends of March, and Belur files nothing.
+fn counted_across_months() -> Records {
+  closures = "Amba,2026-03-01,2026-03-29"
+  counts = """
+    Amba,rice,2026-02-02,9000
+    Amba,rice,2026-03-01,1000
+    Amba,rice,2026-04-01,600
+    Amba,rice,2026-04-02,400
+    Belur,rice,2026-03-01,2000
+    Belur,rice,2026-03-20,1500
+    """
+  returns = """
+    Amba,rice,2026-03-30,175
+    Amba,rice,2026-03-31,175
+    Amba,rice,2026-04-01,175
+    """
+  Records { shops: ["Amba", "Belur"], closures, counts, returns }
+}
+
+test "April 1's count closes March, and a shop that filed nothing is judged too" {
+  records = counted_across_months()
+  expected = """
+    Ration returns for 2026-03
+    2 returns from 1 shop, up to 2026-03-31
+    Settings: --round-batch 5 --min-run 5 --min-days 12 --min-peers 5 --allowance 5
+
+    Reasons for a second look at 2 shops, strongest first. None is proof of wrongdoing.
+
+      Rank  Shop   Reasons
+         1  Belur  grain missing at a count
+         2  Amba   grain missing at a count
+
+    1. Belur
+
+      rice: grain missing at a count
+        The count on 2026-03-20 is 500 kg under the book. The allowance is 10 kg.
+
+          Item                 Weight, kg  Rows
+          Count on 2026-03-01       2,000  stock.csv row 6
+          Delivered                     0
+          Issued                        0
+          Book                      2,000
+          Count on 2026-03-20       1,500  stock.csv row 7
+
+        Innocent explanations to check:
+        - Grain may have been issued on 16 open days with no return.
+        - Grain may have spoiled, or been lent to another shop, with no record.
+        - A delivery may have been entered twice, or under the wrong date or shop.
+        - A count may be wrong, or may have been taken after the day's issues began.
+
+    2. Amba
+
+      rice: grain missing at a count
+        The count on 2026-04-01 is 50 kg under the book. The allowance is 5 kg.
+
+          Item                 Weight, kg  Rows
+          Count on 2026-03-01       1,000  stock.csv row 3
+          Delivered                     0
+          Issued                      350  returns.csv rows 2-3
+          Book                        650
+          Count on 2026-04-01         600  stock.csv row 4
+
+        Innocent explanations to check:
+        - Grain may have spoiled, or been lent to another shop, with no record.
+        - A delivery may have been entered twice, or under the wrong date or shop.
+        - A count may be wrong, or may have been taken after the day's issues began.
+
+    Limits of this review, which don't count against any shop
+
+      No returns for the month:
+        rice: Belur
+
+      Copying may be missed, as the month has too few different figures that count:
+        rice: Amba
+
+      Uniformity not checked, as grain was issued on too few open days:
+        rice: Amba
+
+    """
+  expect records.report() == expected
+}
+
+test "April judges just the count of April 2" {
+  records = counted_across_months()
+  expected = """
+    Ration returns for 2026-04
+    1 return from 1 shop, up to 2026-04-01
+    Settings: --round-batch 5 --min-run 5 --min-days 12 --min-peers 5 --allowance 5
+
+    Reasons for a second look at 1 shop, strongest first. None is proof of wrongdoing.
+
+      Rank  Shop  Reasons
+         1  Amba  grain missing at a count
+
+    1. Amba
+
+      rice: grain missing at a count
+        The count on 2026-04-02 is 25 kg under the book. The allowance is 3 kg.
+
+          Item                 Weight, kg  Rows
+          Count on 2026-04-01         600  stock.csv row 4
+          Delivered                     0
+          Issued                      175  returns.csv row 4
+          Book                        425
+          Count on 2026-04-02         400  stock.csv row 5
+
+        Innocent explanations to check:
+        - Grain may have spoiled, or been lent to another shop, with no record.
+        - A delivery may have been entered twice, or under the wrong date or shop.
+        - A count may be wrong, or may have been taken after the day's issues began.
+
+    Limits of this review, which don't count against any shop
+
+      No returns for the month:
+        rice: Belur
+
+      Copying may be missed, as the month has too few different figures that count:
+        rice: Amba
+
+      Uniformity not checked, as grain was issued on too few open days:
+        rice: Amba
+
+    """
+  expect records.report(YearMonth { year: 2026, month: 4 }) == expected
+}
+
+test "a shop's losses add up for its rank, and its findings and limits go by date" {
+  counts = """
+    Amba,rice,2026-03-02,1000
+    Belur,rice,2026-03-02,1000
+    Chandor,rice,2026-03-02,1000
+    Devli,rice,2026-03-02,100
+    Amba,rice,2026-03-04,550
+    Belur,rice,2026-03-04,530
+    Belur,rice,2026-03-03,765
+    Chandor,rice,2026-03-04,665
+    Chandor,rice,2026-03-03,845
+    """
+  returns = """
+    Amba,rice,2026-03-02,175
+    Amba,rice,2026-03-03,175
+    Belur,rice,2026-03-02,175
+    Belur,rice,2026-03-03,175
+    Chandor,rice,2026-03-02,175
+    Chandor,rice,2026-03-03,175
+    Devli,rice,2026-03-02,175
+    Devli,rice,2026-03-03,175
+    """
+  records = Records { shops: ["Amba", "Belur", "Chandor", "Devli"], counts, returns }
+  expected = """
+    Ration returns for 2026-03
+    8 returns from 4 shops, up to 2026-03-03
+    Settings: --round-batch 5 --min-run 5 --min-days 12 --min-peers 5 --allowance 20
+
+    Reasons for a second look at 3 shops, strongest first. None is proof of wrongdoing.
+
+      Rank  Shop   Reasons
+         1  Belur  grain missing at a count
+         2  Amba   grain missing at a count
+         3  Devli  issues exceed stock
+
+    1. Belur
+
+      rice: grain missing at a count
+        The count on 2026-03-03 is 60 kg under the book. The allowance is 20 kg.
+
+          Item                 Weight, kg  Rows
+          Count on 2026-03-02       1,000  stock.csv row 3
+          Delivered                     0
+          Issued                      175  returns.csv row 4
+          Book                        825
+          Count on 2026-03-03         765  stock.csv row 8
+
+        Innocent explanations to check:
+        - Grain may have spoiled, or been lent to another shop, with no record.
+        - A delivery may have been entered twice, or under the wrong date or shop.
+        - A count may be wrong, or may have been taken after the day's issues began.
+
+      rice: grain missing at a count
+        The count on 2026-03-04 is 60 kg under the book. The allowance is 15.3 kg.
+
+          Item                 Weight, kg  Rows
+          Count on 2026-03-03         765  stock.csv row 8
+          Delivered                     0
+          Issued                      175  returns.csv row 5
+          Book                        590
+          Count on 2026-03-04         530  stock.csv row 7
+
+        Innocent explanations to check:
+        - Grain may have spoiled, or been lent to another shop, with no record.
+        - A delivery may have been entered twice, or under the wrong date or shop.
+        - A count may be wrong, or may have been taken after the day's issues began.
+
+    2. Amba
+
+      rice: grain missing at a count
+        The count on 2026-03-04 is 100 kg under the book. The allowance is 20 kg.
+
+          Item                 Weight, kg  Rows
+          Count on 2026-03-02       1,000  stock.csv row 2
+          Delivered                     0
+          Issued                      350  returns.csv rows 2-3
+          Book                        650
+          Count on 2026-03-04         550  stock.csv row 6
+
+        Innocent explanations to check:
+        - Grain may have spoiled, or been lent to another shop, with no record.
+        - A delivery may have been entered twice, or under the wrong date or shop.
+        - A count may be wrong, or may have been taken after the day's issues began.
+
+    3. Devli
+
+      rice: issues exceed stock
+        Issues exceed stock on 2 days, by up to 250 kg. The count on 2026-03-02 was 100 kg
+        (stock.csv row 5). From then until 2026-03-02 began, 0 kg came in and 0 kg went out, leaving
+        100 kg.
+
+          Date        In, kg  Out, kg  Stock, kg  Rows
+          2026-03-02       0      175        -75  returns.csv row 8
+          2026-03-03       0      175       -250  returns.csv row 9
+
+        Innocent explanations to check:
+        - A delivery may have been entered late, under another shop or not at all. None is on record
+          after 2026-03-03.
+        - Grain lent by another shop may not have been recorded as a delivery.
+        - The count may be too low, or a return may have been mistyped.
+
+    Limits of this review, which don't count against any shop
+
+      Counts that differ from the book by no more than the allowance:
+        rice: Chandor (20 kg over on 2026-03-03), Chandor (5 kg under on 2026-03-04)
+
+      Copying may be missed, as the month has too few different figures that count:
+        rice: Amba, Belur, Chandor, Devli
+
+      Uniformity not checked, as grain was issued on too few open days:
+        rice: Amba, Belur, Chandor, Devli
+
+    """
+  expect records.report(allowance: 20) == expected
+}

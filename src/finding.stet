@@ -1,4 +1,5 @@
 // A reason for a second look, in the words of the report.
+import ./grams { Total }
 import ./register { Entry }
 import ./sheet { Sheet }
 
@@ -16,7 +17,8 @@ pub data Finding {
   shop: Text,
   grain: Text,
   kind: Kind,
-  days: Size,  // How many returns count against the shop.
+  days: Size,                // How many returns count against the shop.
+  grams_missing: Total = 0,  // The whole loss, in a finding of missing grain.
   summary: Text,
   cells: List<List<Text>>,   // A table of the evidence, with its headings first.
   explanations: List<Text>,  // Innocent ones, for the office to check.

@@ -1,5 +1,6 @@
 // Puts shops in the order in which to visit them.
 import ./finding { Finding, Kind }
+import ./grams { Total }
 
 pub data Suspect { shop: Text, findings: List<Finding> }
 
@@ -28,6 +29,12 @@ fn Suspect.points(self) -> Int {
   @kinds().sum(kind => kind.points)
 }
 
+fn Suspect.grams_missing(self) -> Total {
+  claim result == @findings.sum(finding => finding.grams_missing)
+
+  @findings.sum(finding => finding.grams_missing)
+}
+
 fn Suspect.days(self) -> Int {
   claim result == @findings.sum(finding => finding.days)
 
@@ -35,7 +42,8 @@ fn Suspect.days(self) -> Int {
 }
 
 // A kind counts once, since one cause often shows in several grains or runs, and different signs
-// that agree say more than one sign repeated. Ties go to the shop with more days in question.
+// that agree say more than one sign repeated. Ties go to the shop with more grain missing, and then
+// to the one with more days in question.
 pub fn rank(findings: [Finding]) -> List<Suspect> {
   // Each shop that has findings is listed once, with all of its own and no others.
   claim result.all_distinct(suspect => suspect.shop)
@@ -51,13 +59,17 @@ pub fn rank(findings: [Finding]) -> List<Suspect> {
   claim every at in 1..result.size {
     spec above = result[at - 1]
     spec below = result[at]
-    (below.points(), below.days(), above.shop) <= (above.points(), above.days(), below.shop)
+    (below.points(), below.grams_missing(), below.days(), above.shop)
+      <= (above.points(), above.grams_missing(), above.days(), below.shop)
   }
 
   var suspects = findings.group_by(finding => finding.shop).map((shop, own) => {
     Suspect { shop, findings: own.sorted_by(finding => Int(finding.kind)) }
   })
 
-  suspects.sort_by(suspect => (-suspect.points(), -suspect.days(), suspect.shop[..]))
+  suspects.sort_by(suspect => {
+    (-suspect.points(), -suspect.grams_missing(), -suspect.days(), suspect.shop[..])
+  })
+
   suspects
 }
