@@ -8,3 +8,5 @@ Gokul,rice,2026-02-01,840
 Harda,rice,2026-02-01,1210.75
 Indapur,rice,2026-02-01,1460
 Jalna,rice,2026-02-01,1390
+Amba,rice,2026-03-17,6793
+Jalna,rice,2026-03-19,6120

@@ -1,7 +1,8 @@
 #!/usr/bin/env python3
 """Runs the built program on a year of a large district, whose shops are honest but for a few.
 
-It expects just those few to be named, and looks each cited pair of rows up in returns.csv.
+It expects just those few to be named, and looks each cited pair of rows up in returns.csv. Then it
+adds a count for every week, and expects just two more.
 """
 import datetime
 import os
@@ -66,10 +67,14 @@ write("stock.csv", "shop,grain,date,kg", ((*key, YEAR[0], 0) for key in register
 write("deliveries.csv", "shop,grain,date,kg", deliveries)
 write("returns.csv", "shop,grain,date,kg", returns)
 
-run = subprocess.run([os.environ["PROGRAM"], ".", "--month", "2026-12"], capture_output=True, text=True)
-assert run.returncode == 1, run.stderr
 
-named = dict(re.findall(r"^ +\d+  (S\d+) +(.+)$", run.stdout, re.M))
+def review_december():
+    run = subprocess.run([os.environ["PROGRAM"], ".", "--month", "2026-12"], capture_output=True, text=True)
+    assert run.returncode == 1, run.stderr
+    return run, dict(re.findall(r"^ +\d+  (S\d+) +(.+)$", run.stdout, re.M))
+
+
+run, named = review_december()
 assert named == {
     "S10": "copied run",
     "S11": "copied run",
@@ -86,3 +91,23 @@ for date, row, kg, source_date, source_row in pairs:
     figure = int(kg.replace(",", ""))
     assert returns[int(row) - 2][2:] == (date, figure)
     assert returns[int(source_row) - 2][2:] == (source_date, figure)
+
+# Every Friday's count matches its book, but for two on January 1. S14 and S15, whose stock goes below
+# zero, aren't visited.
+NEW_YEAR = datetime.date(2027, 1, 1)
+off_by = {("S16", "rice", NEW_YEAR): -1000, ("S17", "wheat", NEW_YEAR): 1000}
+delivered = {(shop, grain, day): kg for shop, grain, day, kg in deliveries}
+counts = []
+for key, days in registers.items():
+    is_visited = key not in late and key not in missing
+    kg = 1000 if is_visited else 0
+    for day in YEAR + [NEW_YEAR]:
+        if day == YEAR[0] or (is_visited and day.weekday() == 4):
+            counts.append((*key, day, kg + off_by.get((*key, day), 0)))
+        kg += delivered.get((*key, day), 0) - days.get(day, 0)
+
+random.shuffle(counts)
+write("stock.csv", "shop,grain,date,kg", counts)
+run, with_counts = review_december()
+assert with_counts == named | {"S16": "grain missing at a count", "S17": "more grain than the book"}, with_counts
+assert "Counts that differ" not in run.stdout

@@ -34,11 +34,14 @@ expect_text out 'by up to 0.001 kg'
 example=$(dirname "$0")/../example
 expect_exit 0 "$PROGRAM" "$example" --month 2026-02
 expect_exit 1 "$PROGRAM" "$example" --month 2026-03
-expect_text out 'a second look at 4 shops'
-expect_text out '1  Belur    copied run'
-expect_text out '2  Chandor  issues exceed stock'
-expect_text out '3  Devli    uniform figures'
-expect_text out '4  Erandol  issues ahead of a delivery'
+expect_text out 'a second look at 5 shops'
+expect_text out '1  Jalna    grain missing at a count'
+expect_text out '2  Belur    copied run'
+expect_text out '3  Chandor  issues exceed stock'
+expect_text out '4  Devli    uniform figures'
+expect_text out '5  Erandol  issues ahead of a delivery'
+expect_text out 'is 625 kg under the book. The allowance is 123.2 kg.'
+expect_text out 'Amba (12.5 kg under on 2026-03-17)'
 
 # The largest weights and the last month that can be written.
 most=9223372036854775.807
