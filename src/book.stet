@@ -35,13 +35,37 @@ spec fn weight_between(entries: [Entry], previous: Entry, count: Entry) -> Int {
 
 // The counts that the month judges, in order of date, each with the count before it.
 pub fn comparisons(register: Register, month: YearMonth, rate: Rate) -> List<Comparison> {
+  claim result.size == judged(register, month).size
+  claim every at, pair in judged(register, month) {
+    result[at] == compare(register, pair.0, pair.1, rate)
+  }
+
   judged(register, month).map(((previous, count)) => compare(register, previous, count, rate))
 }
 
 // A count is as of the start of its day, so the one on April 1 closes March.
+spec fn is_judged_in(month: YearMonth, count: Entry) -> Bool {
+  count.date.plus_days(-1) is some(day) and day.year_month() == month
+}
+
 fn judged(register: Register, month: YearMonth) -> List<(Entry, Entry)> {
+  spec counts = register.counts
+  claim every at in 1..counts.size {
+    if is_judged_in(month, counts[at]) { result.has((counts[at - 1], counts[at])) }
+  }
+
+  claim every pair in result {
+    is_judged_in(month, pair.1)
+      and any at in 1..counts.size { pair == (counts[at - 1], counts[at]) }
+  }
+
+  // They're in order, so none is judged twice.
+  claim every at in 1..result.size { result[at - 1].1.date < result[at].1.date }
+
   var pairs = List<(Entry, Entry)>()
   for at in 1..register.counts.size {
+    invariant every pair in pairs { pair.1.date <= counts[at - 1].date }
+
     count = register.counts[at]
     if day_before(count).year_month() == month { pairs.push((register.counts[at - 1], count)) }
   }
@@ -50,6 +74,8 @@ fn judged(register: Register, month: YearMonth) -> List<(Entry, Entry)> {
 }
 
 fn day_before(count: Entry) -> Date {
+  claim time.days_between(result, count.date) == 1
+
   count.date.plus_days(-1) else panic("there's an earlier count")
 }
 

@@ -54,6 +54,8 @@ pub fn Register.missing_days(self, first: Date, last: Date) -> List<Date> {
         and not @returns.any(day => day.date == date))
   }
 
+  claim result.all_distinct(date => date)
+
   filed = Set.of(@returns.map(day => day.date))
   first.through(last).filter(date => not filed.has(date) and @calendar.is_open(date))
 }

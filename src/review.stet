@@ -302,9 +302,17 @@ fn shortfalls(register: Register, month: YearMonth) -> List<Finding> {
   }
 
   short = stock.short_days(register, month)
-  register.counts
-    .filter(count => stock.resting_on(register, count, short).size > 0)
-    .map(count => stock_finding.describe(register, count, stock.resting_on(register, count, short)))
+  var findings = List<Finding>()
+  for count in register.counts {
+    own = stock.resting_on(register, count, short)
+    if own.is_empty() { continue }
+
+    prove own.has(own[0]) and has_returns(register, month)
+    prove every day in own { short.has(day) and register.count_for(day.date) == count }
+    findings.push(stock_finding.describe(register, count, own))
+  }
+
+  findings
 }
 
 fn check_copies(search: copies.Search, at: Size) -> Checked {

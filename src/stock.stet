@@ -46,6 +46,12 @@ pub fn short_days(register: Register, month: YearMonth) -> List<Entry> {
         and weight(register.returns, count.date, day.date) > received(register, count, day.date))
   }
 
+  claim every day in result {
+    register.count_for(day.date) is some(count)
+      and day.date >= count.date
+      and is_short(register, count, [], day)
+  }
+
   register.returns.filter(day => {
     day.date.year_month() == month
       and day.grams > 0
