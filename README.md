@@ -9,10 +9,11 @@ report ends with what couldn't be checked, and why.
 
 ```
   Rank  Shop     Reasons
-     1  Belur    copied run
-     2  Chandor  issues exceed stock
-     3  Devli    uniform figures
-     4  Erandol  issues ahead of a delivery
+     1  Jalna    grain missing at a count
+     2  Belur    copied run
+     3  Chandor  issues exceed stock
+     4  Devli    uniform figures
+     5  Erandol  issues ahead of a delivery
 ```
 
 It exits with 0 if it found nothing, 1 if a shop needs a second look, 2 for bad input and 3 if the
@@ -28,15 +29,18 @@ too. Dates are written as 2026-03-31, and weights in kilograms with up to three 
 | shops.csv | shop, open_days, group | Days are like `Mon-Wed Fri`. The group, such as rural, is optional. |
 | closures.csv | shop, from, to | A blank shop means every shop, and a blank `to` means one day. |
 | entitlements.csv | grain, kg, per | Every standard ration. `per` is `household`, the default, or `person`. |
-| stock.csv | shop, grain, date, kg | One count for each shop and grain, as of the start of that day. |
-| deliveries.csv | shop, grain, date, kg | Every delivery since the count. |
-| returns.csv | shop, grain, date, kg | One total a day, for every day since the count. Keep still earlier months in, to find copies of them. |
+| stock.csv | shop, grain, date, kg | Every count, in any order, as of the start of its day. At most one a day for a shop and grain. |
+| deliveries.csv | shop, grain, date, kg | Every delivery since the earliest count. |
+| returns.csv | shop, grain, date, kg | One total a day, for every day since the earliest count. Keep still earlier months in, to find copies of them. |
 
 ## The checks
 
-- **Issues exceed stock.** Stock is the count, plus deliveries, less issues. A day that issues grain
-  and ends below zero is reported. If deliveries dated in the next 7 days would cover every such day,
-  it's the milder *issues ahead of a delivery*.
+- **Grain missing at a count,** or **more grain than the book.** A count differs from what the records
+  say it should be by more than is allowed. See "Counts and the book" below.
+- **Issues exceed stock.** A day's stock is the latest count on or before it, plus deliveries, less
+  issues. A day that issues grain and ends below zero is reported, in one finding for each count that
+  such days rest on. If deliveries dated in the next 7 days, even after the next count, would cover
+  each of a finding's days, it's the milder *issues ahead of a delivery*.
 - **Copied run.** Figures match the shop's own earlier ones or another shop's, in the same order or
   date by date. It takes 5 different figures (`--min-run`), and more if the shop has few possible
   totals or the district is large, where short runs match by chance.
@@ -50,6 +54,51 @@ rations and whole hundreds of kilograms, as 100 kg is four of 25. Nor is any who
 rations evidence of uniformity, so that check says nothing about a grain that's issued only by the
 household. NOTES.md has the open questions, and the finer rules.
 
+Shops are ranked by points, and each kind of finding scores once: 4 for missing grain, 3 for issues that
+exceed stock, 3 for a copied run, 2 for uniform figures, 1 for issues ahead of a delivery and 1 for a
+surplus. Ties go to the shop with more grain missing in all, then by days in question, then by name.
+
+## Counts and the book
+
+After each visit, add the weight to stock.csv, and leave the earlier counts in. Every count but the
+earliest is judged in the month that holds the day before it, so 1 April's closes March. It's judged
+even if that shop filed nothing that month, though a month in which no shop filed is bad input.
+
+The *book* is the previous count, plus deliveries, less issues, from that count's date through the day
+before this one. It may be below zero. The *allowance* for spillage and scales is 5 grams for each
+kilogram of the previous count and those deliveries, rounded down to a gram. `--allowance N` sets it to
+any whole number from 0 to 1000.
+
+| The count is | The report has |
+|-|-|
+| equal to the book | nothing |
+| under or over by no more than the allowance | a limit, with the weight and date |
+| over by more | *more grain than the book* |
+| under by more, but missing returns may explain it | a limit, under its own heading |
+| under by more than that too | *grain missing at a count*, with the whole loss |
+
+Missing returns may hide honest issues. So for each open day in the book's span that has no return, a
+loss is also allowed the shop's largest return of that grain from before the later count, if it has one.
+
+In example/, a visit on 19 March found 6,120 kg at Jalna. Its book is 1,390 + 23,250 - 17,895 = 6,745 kg,
+so 625 kg is missing, where 123.2 kg is allowed. Amba's count is 12.5 kg under, and is only listed.
+
+## What the checks can miss, or get wrong
+
+- Not every whole number of rations is round. With a 35 kg ration, 70 or 140 kg can count toward a
+  copied run. `--round-batch 1` exempts them all, but then finds no copy made of whole rations.
+- Round figures and issues on closed days still count toward stock and the book.
+- The thresholds and file formats haven't been tried on a real district's returns.
+- A shortfall in a month's last week gets the milder finding if next month's usual delivery covers it,
+  though the grain may really be missing.
+- Where every shop's month tails off steeply, honest shops can match by chance. When each day had a
+  fifth fewer households than the last, about one simulated review in ten named a shop.
+- Only exact copies are found. One that's doubled, raised by a ration or altered every few days is
+  neither found nor listed.
+- The same number of households every day, such as 420 kg with a 35 kg ration, is only listed as not
+  checked for uniformity. With household rations of both 35 and 12 kg, so is any whole number of
+  kilograms.
+
 ## What's proved, and what's tested
 
 The proofs run from a row's cells to the ranked list of findings. They cover the runs that finish:
@@ -59,21 +108,37 @@ that the program never panics is only tested.
 
 - Proved: each count, delivery and return that's accepted is in the register of its own shop and grain
   once, with its date, grams and row number, and a register holds nothing else. No shop has two
-  registers for a grain. Deliveries and returns are in order of date, with at most one return a day.
-- Proved: such a row is refused only for a bad cell, or for being a second count or a second return.
+  registers for a grain. All are in order of date, with at most one count and one return a day.
+- Proved: such a row is refused only for a bad cell, or for being a day's second count or second return.
 - Only tested: that every row of each file is handed over for reading, that a bad one stops the run,
   how cells are trimmed and names matched, and each register's opening days, group and rations.
 
 **Stock**
 
-- Proved: stock is exactly the count plus deliveries less issues, and no gram is lost from one day to
-  another. A day of the month, from the count on, is short if and only if it issues grain and the
-  issues so far exceed what was received. Entering a missing delivery never makes a new day short.
+- Proved: a day's stock is exactly the latest count on or before it, plus deliveries less issues, and
+  no gram is lost in carrying it forward. A day of the month, from the earliest count on, is short if
+  and only if it issues grain and the issues since its count exceed what was received. Each count that
+  short days rest on has one finding, made from just those days.
+- Proved: entering a missing delivery never makes a new day short, and entering a count never changes
+  which earlier days are short.
 - Proved: a shortfall is the milder kind if and only if deliveries dated in the next 7 days would cover
-  each short day. No day of the month would then be short, had the deliveries that are picked out come
-  a week sooner.
-- Proved: stock is passed as fully checked if and only if there's a count, none of the month's returns
-  is before it, and every open day from the count until the month has a return.
+  each of its days. No day of the month that rests on its count would then be short, had the deliveries
+  that are picked out come a week sooner.
+- Proved: daily stock is passed as fully checked if and only if there's a count, none of the month's
+  returns is before the earliest, and every open day before the month has a return since the latest
+  count on or before its first day, if there is one.
+
+**Counts and the book**
+
+- Proved: a month judges just those counts, other than the earliest, whose day before is in it. Each is
+  judged once, against the count before it, whether or not the shop filed that month.
+- Proved: the book is exact, and the allowance is rounded down to a gram. A count gives a finding if
+  and only if it's over by more than the allowance, or under by more than the allowance and what
+  missing returns may hide. A finding of missing grain is ranked by its whole loss.
+- Proved: a judged count that differs from its book gives exactly one finding or one gap, and an exact
+  match gives neither.
+- Only tested: the weights and dates as they're printed, which heading a gap is under, and the order of
+  a shop's findings and gaps.
 
 **Closed days and round figures**
 
@@ -104,17 +169,17 @@ that the program never panics is only tested.
 
 **The review**
 
-- Proved: the findings are just what those three checks give, each under its own shop and grain and
+- Proved: the findings are just what those four checks give, each under its own shop and grain and
   with innocent explanations, which for a copied run include chance. If a check says that it can't
   cover a register, the review has a gap under that shop and grain. So it has for a shop with no records.
 - Proved: a register that has returns in the month has a gap if it lacks one for an open day, up to
   the last day of the month on which any shop has filed.
-- Proved: ranking lists each shop that has findings once, with all of its own, in order of points, days
-  and name.
+- Proved: ranking lists each shop that has findings once, with all of its own, in order of points,
+  missing grain, days and name.
 - Only tested: the report's words and tables, the rows that they cite, that it prints every finding and
   gap, that the review adds no other gaps, and the exit codes.
 
 One test makes up a year of 2,000 shops, with 1.25 million returns, and expects just its six planted
-shops to be named. The program takes about 4 seconds and 270 MB on that. Time grows with the square of
-the number of shops, and 2,000 shops that all filed the same page all year took 3 minutes. It hasn't
-been tried on real returns. A copy that's scaled, or altered every few days, isn't found.
+shops to be named, and two more once it adds weekly counts. The program takes 4 to 9 seconds and 270 MB
+on that, and took 12 seconds and 880 MB with a wrong count for every day. Time grows with the square of
+the number of shops, and 2,000 shops that all filed the same page all year took 3 minutes.
