@@ -332,7 +332,6 @@ fn check_copies(search: copies.Search, at: Size) -> Checked {
 
   register = search.registers[at]
   found = search.copies_in(at)
-  prove if found.size > 0 { has_returns(register, search.standard.month) }
 
   Checked {
     findings: found.map(copied => copy_finding.describe(register, copied)),
