@@ -2,11 +2,10 @@
 
 ## Open questions about the spec
 
-1. **Should "No day of the month would be short" be reworded?** With several counts, it's true only of
-   the days that rest on that finding's count. A day after the next count may still be short, and has
-   its own finding. The ticket's cases give these words for just such a shop, so they're kept.
-2. **Should counts be judged in a month for which no shop at all has filed?** Here that month is still
-   bad input, since it's likely to be mistyped. Its counts are judged once any shop has a return in it.
+1. **May `--top` leave out the weight of a count's difference?** Rule 8 wants every gram in the report,
+   and a shop past the cut has no section to give it. The ticket for `--top` lets rows and innocent
+   explanations wait, but doesn't mention rule 8, so the rule is kept. Each such count is given in a line
+   of its own, after "Not shown in full". If rule 8 is only for the whole report, those lines can go.
 
 ## Rules that must always hold
 
@@ -15,7 +14,8 @@
 3. Round numbers that standard entitlements explain never count against a shop.
 4. Closed days never count against a shop.
 5. No shop is called too uniform without enough days of its own and enough comparable shops.
-6. Every finding cites rows that really show it, and gives innocent explanations to check.
+6. Every finding cites rows that really show it, and gives innocent explanations to check. With
+   `--top`, those of the shops past the cut wait for a run without it.
 7. Nothing is passed over in silence: a bad row stops the run, and a check that couldn't be made
    is listed.
 8. Every gram of difference between a judged count and its book appears in the report exactly once,
@@ -23,6 +23,8 @@
 9. A shop is named for a count if and only if the difference exceeds all that's allowed: the allowance,
    and for a loss, what missing returns may hide.
 10. Entering a count never changes which earlier days are short.
+11. `--top` never changes which shops are in the table, their ranks and reasons, or the exit code.
+12. With `--top N`, each of the first N shops' sections reads just as it does without it.
 
 ## Other rules that a user would notice
 
@@ -31,7 +33,7 @@
 - Names of shops, grains and groups match whatever their case, or the spaces around them.
 - An unknown shop or grain, a second count or return for a day, and a weight that's negative,
   finer than a gram or written as 1E+3 are all bad rows. Several deliveries on one day are fine.
-- A month with no returns at all is bad input, and not a clean month.
+- A month in which no shop has filed is bad input, and not a clean month, even if it has counts to judge.
 - A day's deliveries come before its issues.
 - A shortfall is never reset. It's reported again in later months, on any day that it leaves short,
   until the records are corrected or stock is carried from a newer count.
@@ -66,7 +68,8 @@
 - A shop isn't called uniform unless its figures are steady both with and without the exempt ones.
 - A similar shop's spread is measured on all of its open days, round figures included.
 - The 7-day rule looks only at a finding's own short days, which are in the month reviewed. The delivery
-  may be dated in the next month, or after the next count.
+  may be dated in the next month, or after the next count. So its explanation speaks only for that
+  finding: "No day in this table would be short".
 - The thresholds and file formats are those in README.md.
 - Shops are ranked by points, with each kind of finding counted once: 4 for grain missing at a count,
   3 for issues that exceed stock, 3 for a copied run, 2 for uniform figures, 1 for issues ahead of a
@@ -74,3 +77,7 @@
   then by the number of days in question, to which counts add none, and then by name.
 - A shop's reasons and findings are in that order of kinds. Findings of one kind and grain go by date,
   as do a shop's entries under one limit.
+- `--top N` gives sections to just the first N shops in the table's order, even if there's a tie at the
+  cut. If any are left, a line after the last section says how many. The limits are those of all shops.
+- N is a whole number, at least 1, and anything else is bad input. When it's given, it ends the Settings
+  line, even if no shop is left out.
