@@ -174,7 +174,7 @@ test "a book may be below zero, and its surplus comes after each count's short d
           2026-03-03       0      175       -250  returns.csv row 3
 
         Innocent explanations to check:
-        - A delivery may have been entered late. No day of the month would be short if this grain
+        - A delivery may have been entered late. No day in this table would be short if this grain
           had arrived up to 7 days sooner: 300 kg dated 2026-03-05 (deliveries.csv row 2).
         - Grain lent by another shop may not have been recorded as a delivery.
         - The count may be too low, or a return may have been mistyped.

@@ -116,13 +116,13 @@ test "a delivery that may have been entered late is named" with scenarios {
   })
 }
 
-test "a late delivery is said to cover just the month under review" with scenarios {
+test "a late delivery is said to cover just the days in its table" with scenarios {
   with_district(() => {
     // February 2 would still be short.
     write_file("d/stock.csv", header + "A,rice,2026-02-01,0\n")
     write_file("d/returns.csv", header + "A,rice,2026-02-02,70\nA,rice,2026-03-02,80\n")
     write_file("d/deliveries.csv", header + "A,rice,2026-03-05,1000\n")
-    expect says(check_march(), "No day of the month would be short if this grain had arrived")
+    expect says(check_march(), "No day in this table would be short if this grain had arrived")
   })
 }
 
@@ -326,6 +326,13 @@ test "bad input exits with 2, and gives no report" with scenarios {
     write_file("d/deliveries.csv", header + "B,rice,2026-03-05,1000\n")
     expect check_march()
       == refusal(`deliveries.csv row 2: shop should be listed in shops.csv, but is "B"`)
+  })
+}
+
+test "a month in which no shop has filed is bad input, even with a count to judge" with scenarios {
+  with_district(() => {
+    write_file("d/stock.csv", header + "A,rice,2026-03-01,200\nA,rice,2026-04-10,0\n")
+    expect run_command("d --month 2026-04") == refusal("returns.csv has no returns for 2026-04")
   })
 }
 

@@ -82,7 +82,7 @@ fn ledger(register: Register, count: Entry, first: Date, last: Date) -> List<Lis
 }
 
 fn late_delivery(deliveries: [Entry]) -> Text {
-  "A delivery may have been entered late. No day of the month would be short if this grain had "
+  "A delivery may have been entered late. No day in this table would be short if this grain had "
     + "arrived up to {stock.late_entry_days} days sooner: {deliveries.map(delivery_text).join("; ")}."
 }
 
