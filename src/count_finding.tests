@@ -15,7 +15,12 @@ data Records {
   returns: Text,
 }
 
-fn Records.report(self, month: YearMonth = march, allowance: book.Rate = 5) -> Text {
+fn Records.report(
+  self,
+  month: YearMonth = march,
+  allowance: book.Rate = 5,
+  top: report.Top? = none,
+) -> Text {
   loaded = district.load(which => match which {
     :shops => "shop,open_days\n" + @shops.map(shop => "{shop},Mon-Sat\n").join("")
     :closures => "shop,from,to\n{@closures}"
@@ -25,7 +30,8 @@ fn Records.report(self, month: YearMonth = march, allowance: book.Rate = 5) -> T
     :returns => "shop,grain,date,kg\n{@returns}"
   })
 
-  report.text(review.run(loaded, month, Thresholds { allowance }) else panic("there are returns"))
+  outcome = review.run(loaded, month, Thresholds { allowance }) else panic("there are returns")
+  report.text(outcome, top)
 }
 
 test "a count is a finding, a limit or nothing, by how far it is from the book" {
@@ -541,4 +547,40 @@ test "a shop's losses add up for its rank, and its findings and limits go by dat
 
     """
   expect records.report(allowance: 20) == expected
+}
+
+test "with --top, every difference from the book is still in the report once" {
+  shops: List<Text> = ["Amba", "Belur", "Chandor", "Devli"]
+  counts = """
+    Amba,rice,2026-03-03,700
+    Belur,rice,2026-03-03,765
+    Belur,rice,2026-03-04,549.999
+    Chandor,rice,2026-03-03,855
+    Devli,rice,2026-03-03,823
+
+    """
+  records = Records {
+    shops,
+    counts: counts + shops.map(shop => "{shop},rice,2026-03-02,1000\n").join(""),
+    returns: shops.map(shop => "{shop},rice,2026-03-02,175\n{shop},rice,2026-03-03,175\n").join(""),
+  }
+
+  differences = ["125 kg under", "60 kg under", "40.001 kg under", "30 kg over", "2 kg under"]
+  for top in 1..=4 {
+    for difference in differences { expect records.report(top: top).count(difference) == 1 }
+  }
+
+  expected = """
+    Not shown in full: 2 more shops. Run without --top to see them all.
+
+      - Belur, rice: The count on 2026-03-03 is 60 kg under the book. The allowance is 5 kg.
+      - Belur, rice: The count on 2026-03-04 is 40.001 kg under the book. The allowance is 3.825 kg.
+      - Chandor, rice: The count on 2026-03-03 is 30 kg over the book. The allowance is 5 kg.
+
+    Limits of this review, which don't count against any shop
+
+      Counts that differ from the book by no more than the allowance:
+        rice: Devli (2 kg under on 2026-03-03)
+    """
+  expect records.report(top: 1).contains(expected)
 }

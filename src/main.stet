@@ -16,6 +16,7 @@ data Options {
   folder: cli.File,
   month: YearMonth,  // the month to review, such as 2026-03
   thresholds: Thresholds,
+  top: report.Top?,  // print the evidence for just the first N shops in the table of ranks
 }
 
 Options is cli.Cli { folder as "FOLDER", month as "--month YYYY-MM" }
@@ -43,7 +44,7 @@ fn main() -> u8 {
 
   outcome = review.run(records, options.month, options.thresholds)
     else return complain(bad_input, "returns.csv has no returns for {options.month}")
-  io.write_stdout(report.text(outcome)) catch e {
+  io.write_stdout(report.text(outcome, options.top)) catch e {
     return complain(output_lost, "the report is incomplete: {e}")
   }
 

@@ -349,6 +349,201 @@ test "the allowance is a whole number from 0 to 1000, and ends the settings" wit
   })
 }
 
+test "--top ranks every shop, and gives sections to just the first few" with scenarios {
+  (top, not_shown) = each(
+    (1, "Not shown in full: 2 more shops. Run without --top to see them all.\n\n"),
+    (2, "Not shown in full: 1 more shop. Run without --top to see them all.\n\n"),
+    (3, ""),
+    (Int.max_value(), ""),
+  )
+  counts = """
+    shop,grain,date,kg
+    Amba,rice,2026-03-02,200
+    Belur,rice,2026-03-02,100
+    Chandor,rice,2026-03-02,1000
+    Chandor,rice,2026-03-04,600
+    """
+  returns = """
+    shop,grain,date,kg
+    Amba,rice,2026-03-02,175
+    Amba,rice,2026-03-03,175
+    Belur,rice,2026-03-02,175
+    Belur,rice,2026-03-03,175
+    Chandor,rice,2026-03-02,175
+    Chandor,rice,2026-03-03,175
+    """
+  opening = """
+    Ration returns for 2026-03
+    6 returns from 3 shops, up to 2026-03-03
+    Settings: --round-batch 5 --min-run 5 --min-days 12 --min-peers 5 --allowance 5 --top {top}
+
+    Reasons for a second look at 3 shops, strongest first. None is proof of wrongdoing.
+
+      Rank  Shop     Reasons
+         1  Chandor  grain missing at a count
+         2  Belur    issues exceed stock
+         3  Amba     issues ahead of a delivery
+
+    """
+  chandor = """
+    1. Chandor
+
+      rice: grain missing at a count
+        The count on 2026-03-04 is 50 kg under the book. The allowance is 5 kg.
+
+          Item                 Weight, kg  Rows
+          Count on 2026-03-02       1,000  stock.csv row 4
+          Delivered                     0
+          Issued                      350  returns.csv rows 6-7
+          Book                        650
+          Count on 2026-03-04         600  stock.csv row 5
+
+        Innocent explanations to check:
+        - Grain may have spoiled, or been lent to another shop, with no record.
+        - A delivery may have been entered twice, or under the wrong date or shop.
+        - A count may be wrong, or may have been taken after the day's issues began.
+
+    """
+  belur = """
+    2. Belur
+
+      rice: issues exceed stock
+        Issues exceed stock on 2 days, by up to 250 kg. The count on 2026-03-02 was 100 kg
+        (stock.csv row 3). From then until 2026-03-02 began, 0 kg came in and 0 kg went out, leaving
+        100 kg.
+
+          Date        In, kg  Out, kg  Stock, kg  Rows
+          2026-03-02       0      175        -75  returns.csv row 4
+          2026-03-03       0      175       -250  returns.csv row 5
+
+        Innocent explanations to check:
+        - A delivery may have been entered late, under another shop or not at all. None is on record
+          after 2026-03-03.
+        - Grain lent by another shop may not have been recorded as a delivery.
+        - The count may be too low, or a return may have been mistyped.
+
+    """
+  amba = """
+    3. Amba
+
+      rice: issues ahead of a delivery
+        Issues exceed stock on 1 day, by up to 150 kg. The count on 2026-03-02 was 200 kg (stock.csv
+        row 2). From then until 2026-03-03 began, 0 kg came in and 175 kg went out (returns.csv row
+        2), leaving 25 kg.
+
+          Date        In, kg  Out, kg  Stock, kg  Rows
+          2026-03-03       0      175       -150  returns.csv row 3
+
+        Innocent explanations to check:
+        - A delivery may have been entered late. No day in this table would be short if this grain
+          had arrived up to 7 days sooner: 500 kg dated 2026-03-05 (deliveries.csv row 2).
+        - Grain lent by another shop may not have been recorded as a delivery.
+        - The count may be too low, or a return may have been mistyped.
+
+    """
+  limits = """
+    Limits of this review, which don't count against any shop
+
+      Copying may be missed, as the month has too few different figures that count:
+        rice: Amba, Belur, Chandor
+
+      Uniformity not checked, as grain was issued on too few open days:
+        rice: Amba, Belur, Chandor
+
+    """
+  sections = [chandor, belur, amba].first_items(top).join("\n")
+  with_district(() => {
+    write_file("d/shops.csv", "shop,open_days\nAmba,Mon-Sat\nBelur,Mon-Sat\nChandor,Mon-Sat\n")
+    write_file("d/stock.csv", counts)
+    write_file("d/deliveries.csv", header + "Amba,rice,2026-03-05,500\n")
+    write_file("d/returns.csv", returns)
+    expect check_march("--top {top}")
+      == CommandResult { exit_code: 1, stdout: "{opening}\n{sections}\n{not_shown}{limits}" }
+  })
+}
+
+test "--top counts shops and not findings, and a tie at the cut goes by the table" with scenarios {
+  registers = ["Amba,rice", "Belur,rice", "Belur,wheat", "Chandor,rice", "Chandor,wheat"]
+  report = """
+    Ration returns for 2026-03
+    5 returns from 3 shops, up to 2026-03-02
+    Settings: --round-batch 5 --min-run 5 --min-days 12 --min-peers 5 --allowance 5 --top 1
+
+    Reasons for a second look at 3 shops, strongest first. None is proof of wrongdoing.
+
+      Rank  Shop     Reasons
+         1  Belur    issues exceed stock
+         2  Chandor  issues exceed stock
+         3  Amba     issues exceed stock
+
+    1. Belur
+
+      rice: issues exceed stock
+        Issues exceed stock on 1 day, by up to 75 kg. The count on 2026-03-02 was 100 kg (stock.csv
+        row 3). From then until 2026-03-02 began, 0 kg came in and 0 kg went out, leaving 100 kg.
+
+          Date        In, kg  Out, kg  Stock, kg  Rows
+          2026-03-02       0      175        -75  returns.csv row 3
+
+        Innocent explanations to check:
+        - A delivery may have been entered late, under another shop or not at all. None is on record
+          after 2026-03-02.
+        - Grain lent by another shop may not have been recorded as a delivery.
+        - The count may be too low, or a return may have been mistyped.
+
+      wheat: issues exceed stock
+        Issues exceed stock on 1 day, by up to 75 kg. The count on 2026-03-02 was 100 kg (stock.csv
+        row 4). From then until 2026-03-02 began, 0 kg came in and 0 kg went out, leaving 100 kg.
+
+          Date        In, kg  Out, kg  Stock, kg  Rows
+          2026-03-02       0      175        -75  returns.csv row 4
+
+        Innocent explanations to check:
+        - A delivery may have been entered late, under another shop or not at all. None is on record
+          after 2026-03-02.
+        - Grain lent by another shop may not have been recorded as a delivery.
+        - The count may be too low, or a return may have been mistyped.
+
+    Not shown in full: 2 more shops. Run without --top to see them all.
+
+    Limits of this review, which don't count against any shop
+
+      Copying may be missed, as the month has too few different figures that count:
+        rice: Amba, Belur, Chandor
+        wheat: Belur, Chandor
+
+      Uniformity not checked, as grain was issued on too few open days:
+        rice: Amba, Belur, Chandor
+        wheat: Belur, Chandor
+
+    """
+  with_district(() => {
+    write_file("d/shops.csv", "shop,open_days\nAmba,Mon-Sat\nBelur,Mon-Sat\nChandor,Mon-Sat\n")
+    write_file("d/entitlements.csv", "grain,kg\nrice,35\nwheat,35\n")
+    write_file("d/stock.csv", header + registers.map(key => "{key},2026-03-02,100\n").join(""))
+    write_file("d/returns.csv", header + registers.map(key => "{key},2026-03-02,175\n").join(""))
+    expect check_march("--top 1") == CommandResult { exit_code: 1, stdout: report }
+  })
+}
+
+test "with no shop named, --top only ends the settings" with scenarios {
+  with_district(() => {
+    report = check_march().stdout.replace("--allowance 5\n", "--allowance 5 --top 5\n")
+    expect check_march("--top 5") == CommandResult { stdout: report }
+  })
+}
+
+test "--top is a whole number, at least 1, and is in the help" with scenarios {
+  with_district(() => {
+    for top in ["0", "-1", "2.5", "1e2", "five", ""] {
+      result = check_march("--top {top}")
+      expect result.exit_code == 2 and result.stdout == "" and result.stderr.contains("--top")
+    }
+
+    expect says(run_command("--help"), "--top N print the evidence for just the first N shops")
+  })
+}
+
 test "a second count for one date is bad input, even with the same weight" with scenarios {
   with_district(() => {
     counts = "A,rice,2026-03-02,1000\nA,rice,2026-03-03,825\nA,rice,2026-03-02,1000\n"

@@ -8,24 +8,27 @@ import ./review { Review }
 
 const page_width = 96
 
-pub fn text(review: Review) -> Text {
-  suspects = ranking.rank(review.findings)
-  var out = "{heading(review)}\n{overview(suspects)}"
-  for at, suspect in suspects {
-    out.add("\n{at + 1}. {suspect.shop}\n")
-    for finding in suspect.findings { out.add("\n{finding_text(finding)}") }
-  }
+// How many shops get their sections, from the top of the table of ranks.
+pub type Top = Int where it >= 1
 
+pub fn text(review: Review, top: Top? = none) -> Text {
+  suspects = ranking.rank(review.findings)
+  shown = suspects.first_items(top else suspects.size)
+  rest = suspects[shown.size..]
+  var out = "{heading(review, top)}\n{overview(suspects)}"
+  for at, suspect in shown { out.add(section(at + 1, suspect)) }
+  if not rest.is_empty() { out.add("\n{not_shown(rest)}") }
   if not review.gaps.is_empty() { out.add("\n{gaps_text(review.gaps)}") }
   out
 }
 
-fn heading(review: Review) -> Text {
+fn heading(review: Review, top: Top?) -> Text {
   limits = review.thresholds
+  top_setting = if top is some(count) { " --top {count}" } else { "" }
   [
     "Ration returns for {review.month}",
     "{review.return_count.with_noun("return", "returns")} from {review.shop_count.with_noun("shop", "shops")}, up to {review.last_day}",
-    "Settings: --round-batch {limits.round_batch} --min-run {limits.min_run} --min-days {limits.min_days} --min-peers {limits.min_peers} --allowance {limits.allowance}\n",
+    "Settings: --round-batch {limits.round_batch} --min-run {limits.min_run} --min-days {limits.min_days} --min-peers {limits.min_peers} --allowance {limits.allowance}{top_setting}\n",
   ].join("\n")
 }
 
@@ -39,6 +42,29 @@ fn overview(suspects: [Suspect]) -> Text {
 
   lead = "Reasons for a second look at {suspects.size.with_noun("shop", "shops")}, strongest first."
   "{lead} None is proof of wrongdoing.\n\n{columns("  ", cells)}"
+}
+
+fn section(rank: Int, suspect: Suspect) -> Text {
+  var out = "\n{rank}. {suspect.shop}\n"
+  for finding in suspect.findings { out.add("\n{finding_text(finding)}") }
+  out
+}
+
+// Every gram by which a count differs from its book has to be in the report, so these shops'
+// findings about counts keep their summaries.
+fn not_shown(rest: [Suspect]) -> Text {
+  shops = rest.size.with_noun("more shop", "more shops")
+  var out = "Not shown in full: {shops}. Run without --top to see them all.\n"
+  counts = rest
+    .flat_map(suspect => suspect.findings)
+    .filter(finding => finding.kind is :missing | :surplus)
+
+  if not counts.is_empty() { out.add("\n") }
+  for finding in counts {
+    out.add(paragraph("  - ", "{finding.shop}, {finding.grain}: {finding.summary}"))
+  }
+
+  out
 }
 
 fn finding_text(finding: Finding) -> Text {

@@ -14,7 +14,7 @@ fn empty_review() -> Review {
   }
 }
 
-test "each finding is printed whole and once, under its shop" (drawn: List<(Shop, Kind)>) {
+fn review_with(drawn: [(Shop, Kind)]) -> Review {
   var review = empty_review()
   for at, (shop, kind) in drawn.first_items(8) {
     review.findings.push(Finding {
@@ -27,6 +27,12 @@ test "each finding is printed whole and once, under its shop" (drawn: List<(Shop
       explanations: ["first{at}", "second{at}"],
     })
   }
+
+  review
+}
+
+test "each finding is printed whole and once, under its shop" (drawn: List<(Shop, Kind)>) {
+  review = review_with(drawn)
 
   // A shop's part of the report runs from its heading to the next line that isn't indented.
   var sections = Map<Text, Text>(), title = ""
@@ -42,6 +48,35 @@ test "each finding is printed whole and once, under its shop" (drawn: List<(Shop
       + "Innocent explanations to check: - first{at} - second{at} "
     expect sections["{rank + 1}. {finding.shop}"].contains(whole)
     expect text(review).count("summary{at}") == 1
+  }
+}
+
+test "--top takes only the later shops' sections out of the whole report" (
+  drawn: List<(Shop, Kind)>,
+) {
+  var review = review_with(drawn)
+  order = ranking.rank(review.findings).map(suspect => suspect.shop)
+  review.gaps = Shop.all.map(shop => Gap { reason: :no_count, shop: shop.name, grain: "rice" })
+  for top in 1..=4 {
+    whole = text(review).replace("--allowance 5\n", "--allowance 5 --top {top}\n")
+    cut = text(review, top)
+    if order.size <= top {
+      expect cut == whole
+      continue
+    }
+
+    (kept, _) = whole.cut_text("\n{top + 1}. {order[top]}\n")
+    (_, some(limits)) = whole.cut_text("\nLimits") else panic("there are gaps")
+    expect cut.starts_with("{kept}\nNot shown in full: {order.size - top} more shop")
+    expect cut.ends_with("\n\nLimits{limits}")
+
+    // A count's summary gives its difference from the book, which is never left out.
+    for at, finding in review.findings {
+      is_shown = order[..top].has(finding.shop)
+      expect cut.contains("cell{at}") == is_shown and cut.contains("first{at}") == is_shown
+      expect cut.count("summary{at}")
+        == if is_shown or finding.kind is :missing | :surplus { 1 } else { 0 }
+    }
   }
 }
 

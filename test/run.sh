@@ -43,6 +43,15 @@ expect_text out '5  Erandol  issues ahead of a delivery'
 expect_text out 'is 625 kg under the book. The allowance is 123.2 kg.'
 expect_text out 'Amba (12.5 kg under on 2026-03-17)'
 
+# With --top 2, one line takes the place of the sections from the third on.
+{
+  sed -e '/^Settings:/s/$/ --top 2/' -e '/^3\. Chandor$/,$d' out
+  printf 'Not shown in full: 3 more shops. Run without --top to see them all.\n\n'
+  sed -n '/^Limits of this review/,$p' out
+} > expected
+expect_exit 1 "$PROGRAM" "$example" --month 2026-03 --top 2
+diff expected out
+
 # The largest weights and the last month that can be written.
 most=9223372036854775.807
 printf 'shop,grain,date,kg\nA,rice,9999-12-30,%s\nA,rice,9999-12-31,%s\n' $most $most > d/returns.csv
