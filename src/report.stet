@@ -12,11 +12,19 @@ const page_width = 96
 pub type Top = Int where it >= 1
 
 pub fn text(review: Review, top: Top? = none) -> Text {
+  // The heading is followed by the whole table and the first sections. `top` only says how many.
+  spec ranked = ranking.rank(review.findings)
+  spec count = if top is some(most) { min(most, ranked.size) } else { ranked.size }
+  spec opening = heading(review, top).bytes + "\n".bytes + overview(ranked).bytes
+  claim result.bytes.starts_with(opening + sections(ranked[..count]).bytes)
+
+  // Nobody's limits are cut.
+  claim review.gaps.is_empty() or result.bytes.ends_with(gaps_text(review.gaps).bytes)
+
   suspects = ranking.rank(review.findings)
   shown = suspects.first_items(top else suspects.size)
   rest = suspects[shown.size..]
-  var out = "{heading(review, top)}\n{overview(suspects)}"
-  for at, suspect in shown { out.add(section(at + 1, suspect)) }
+  var out = "{heading(review, top)}\n{overview(suspects)}{sections(shown)}"
   if not rest.is_empty() { out.add("\n{not_shown(rest)}") }
   if not review.gaps.is_empty() { out.add("\n{gaps_text(review.gaps)}") }
   out
@@ -42,6 +50,16 @@ fn overview(suspects: [Suspect]) -> Text {
 
   lead = "Reasons for a second look at {suspects.size.with_noun("shop", "shops")}, strongest first."
   "{lead} None is proof of wrongdoing.\n\n{columns("  ", cells)}"
+}
+
+fn sections(suspects: [Suspect]) -> Text {
+  // A shop's section depends on its rank and its own findings, and not on the shops that follow.
+  claim result.bytes
+    == range_list(0, suspects.size).flat_map(at => section(at + 1, suspects[at]).bytes)
+
+  var out = ""
+  for at, suspect in suspects { out.add(section(at + 1, suspect)) }
+  out
 }
 
 fn section(rank: Int, suspect: Suspect) -> Text {
