@@ -2,7 +2,7 @@
 """Runs the built program on a year of a large district, whose shops are honest but for a few.
 
 It expects just those few to be named, and looks each cited pair of rows up in returns.csv. Then it
-adds a count for every week, and expects just two more.
+adds a count for every week, and expects just two more. Last, it prints just the first shop's evidence.
 """
 import datetime
 import os
@@ -68,8 +68,9 @@ write("deliveries.csv", "shop,grain,date,kg", deliveries)
 write("returns.csv", "shop,grain,date,kg", returns)
 
 
-def review_december():
-    run = subprocess.run([os.environ["PROGRAM"], ".", "--month", "2026-12"], capture_output=True, text=True)
+def review_december(*options):
+    command = [os.environ["PROGRAM"], ".", "--month", "2026-12", *options]
+    run = subprocess.run(command, capture_output=True, text=True)
     assert run.returncode == 1, run.stderr
     return run, dict(re.findall(r"^ +\d+  (S\d+) +(.+)$", run.stdout, re.M))
 
@@ -111,3 +112,10 @@ write("stock.csv", "shop,grain,date,kg", counts)
 run, with_counts = review_december()
 assert with_counts == named | {"S16": "grain missing at a count", "S17": "more grain than the book"}, with_counts
 assert "Counts that differ" not in run.stdout
+
+# S17 is past the cut, and its surplus is still given.
+cut, with_top = review_december("--top", "1")
+assert list(with_top.items()) == list(with_counts.items()), with_top
+assert re.findall(r"^\d+\. S\d+$", cut.stdout, re.M) == ["1. S16"]
+assert "Not shown in full: 7 more shops." in cut.stdout
+assert "- S17, wheat: The count on 2027-01-01 is 1,000 kg over the book." in cut.stdout
