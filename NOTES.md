@@ -80,4 +80,4 @@
 - `--top N` gives sections to just the first N shops in the table's order, even if there's a tie at the
   cut. If any are left, a line after the last section says how many. The limits are those of all shops.
 - N is a whole number, at least 1, and anything else is bad input. When it's given, it ends the Settings
-  line, even if no shop is left out.
+  line, even if no shop is left out. As with the other options, one too large for 64 bits is refused.

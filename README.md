@@ -19,6 +19,21 @@ report ends with what couldn't be checked, and why.
 It exits with 0 if it found nothing, 1 if a shop needs a second look, 2 for bad input and 3 if the
 report couldn't be written. It writes no files.
 
+## Printing just the shops that you'll visit
+
+    tmp/main example --month 2026-03 --top 2
+
+With `--top N`, the table still ranks every shop that has a reason, but only its first N shops get their
+numbered sections, which read just as they do in the whole report. N is a whole number, at least 1. It
+counts shops, not findings, and a tie at the cut goes by the table's order. If any shops are left, the
+last section is followed by:
+
+    Not shown in full: 3 more shops. Run without --top to see them all.
+
+If those shops have findings about counts, a line for each then gives its date and weight, so that no
+difference from the book is left out. Their rows and innocent explanations are in the whole report, so
+read that before you act on one. The limits follow for all shops, and the exit code is the same.
+
 ## The folder
 
 It holds six CSV files in UTF-8, as example/ does. Each has a header, and may have other columns
@@ -101,8 +116,8 @@ so 625 kg is missing, where 123.2 kg is allowed. Amba's count is 12.5 kg under, 
 
 ## What's proved, and what's tested
 
-The proofs run from a row's cells to the ranked list of findings. They cover the runs that finish:
-that the program never panics is only tested.
+The proofs run from a row's cells to the ranked list of findings, and the order of the report's parts.
+They cover the runs that finish: that the program never panics is only tested.
 
 **Reading**
 
@@ -178,6 +193,13 @@ that the program never panics is only tested.
   missing grain, days and name.
 - Only tested: the report's words and tables, the rows that they cite, that it prints every finding and
   gap, that the review adds no other gaps, and the exit codes.
+
+**`--top`**
+
+- Proved: the report's heading is followed by the same table of ranks as without `--top`, and then by the
+  same sections for the first N shops. It ends with the same limits.
+- Only tested: that the other sections are left out, the "Not shown in full" line and the counts after
+  it, the Settings line, which values of N are refused, and that the exit code is the same.
 
 One test makes up a year of 2,000 shops, with 1.25 million returns, and expects just its six planted
 shops to be named, and two more once it adds weekly counts. The program takes 4 to 9 seconds and 270 MB
