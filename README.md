@@ -117,7 +117,11 @@ so 625 kg is missing, where 123.2 kg is allowed. Amba's count is 12.5 kg under, 
 ## What's proved, and what's tested
 
 The proofs run from a row's cells to the ranked list of findings, and the order of the report's parts.
-They cover the runs that finish: that the program never panics is only tested.
+They cover the runs that finish. That the program never panics, and that the options you give reach the
+checks, are only tested.
+
+Below, a *register* is one shop's records of one grain, and a *limit* is an entry under "Limits of this
+review", at the end of the report.
 
 **Reading**
 
@@ -125,23 +129,24 @@ They cover the runs that finish: that the program never panics is only tested.
   once, with its date, grams and row number, and a register holds nothing else. No shop has two
   registers for a grain. All are in order of date, with at most one count and one return a day.
 - Proved: such a row is refused only for a bad cell, or for being a day's second count or second return.
-- Only tested: that every row of each file is handed over for reading, that a bad one stops the run,
-  how cells are trimmed and names matched, and each register's opening days, group and rations.
+- Only tested: that every row of each file is read, that a bad one stops the run, that a weight with
+  fewer than three decimals is accepted, how cells are trimmed and names matched, and that each
+  register gets the right opening days, closures, group and rations.
 
 **Stock**
 
 - Proved: a day's stock is exactly the latest count on or before it, plus deliveries less issues, and
   no gram is lost in carrying it forward. A day of the month, from the earliest count on, is short if
-  and only if it issues grain and the issues since its count exceed what was received. Each count that
-  short days rest on has one finding, made from just those days.
+  and only if it issues grain and its stock ends below zero. Short days whose stock is carried from the
+  same count make one finding, which has no other days.
 - Proved: entering a missing delivery never makes a new day short, and entering a count never changes
   which earlier days are short.
-- Proved: a shortfall is the milder kind if and only if deliveries dated in the next 7 days would cover
-  each of its days. No day of the month that rests on its count would then be short, had the deliveries
-  that are picked out come a week sooner.
-- Proved: daily stock is passed as fully checked if and only if there's a count, none of the month's
-  returns is before the earliest, and every open day before the month has a return since the latest
-  count on or before its first day, if there is one.
+- Proved: a finding is the milder *issues ahead of a delivery* if and only if each of its days would be
+  covered by deliveries dated in the next 7 days. Had those come a week sooner, no day of the month
+  that's carried from the same count would be short.
+- Proved: a register with returns in the month gets a limit about its daily stock in just three cases.
+  It has no count, or one of the month's returns is before its earliest count, or its stock is carried
+  into the month over an open day with no return.
 
 **Counts and the book**
 
@@ -150,49 +155,55 @@ They cover the runs that finish: that the program never panics is only tested.
 - Proved: the book is exact, and the allowance is rounded down to a gram. A count gives a finding if
   and only if it's over by more than the allowance, or under by more than the allowance and what
   missing returns may hide. A finding of missing grain is ranked by its whole loss.
-- Proved: a judged count that differs from its book gives exactly one finding or one gap, and an exact
+- Proved: a judged count that differs from its book gives exactly one finding or one limit, and an exact
   match gives neither.
-- Only tested: the weights and dates as they're printed, which heading a gap is under, and the order of
-  a shop's findings and gaps.
+- Only tested: the weights and dates as they're printed, which heading a limit is under, and the order
+  of a shop's findings and limits.
 
 **Closed days and round figures**
 
-- Proved: a shop is open on just its weekdays that are in no closure. Any mix of a grain's rations is
-  round if it's in whole batches or comes to whole hundreds of kilograms. A round figure is always a
-  whole number of the rations' common unit, and one of those two kinds.
+- Proved: a shop is open on just its weekdays that are in no closure.
+- Proved: any mix of a grain's rations is round if each size of ration is in whole batches, or if the
+  mix comes to whole hundreds of kilograms.
+- Proved: with one size of ration, nothing else is round. With several, the rule goes by the largest
+  weight that divides them all. So with rations of 20 and 35 kg every multiple of 25 kg is round, even
+  25 kg itself, which no mix of them gives.
 
 **Copied runs**
 
 - Proved: every figure in a reported run is one of the shop's returns, and equals a real return of the
   source that's named. That one is of the same grain and from no later month, and is earlier if it's
   the shop's own.
-- Proved: no figure that counts is round or from a closed or empty day. At least `--min-run` of them
-  are different, and one is in the month. A run that's judged is let off only for too few such figures,
-  for none in the month or for low odds.
-- Only tested: the odds, which months are searched, which registers have too few figures to search,
-  that no return is in two runs, and that the search finds and reports every run that would convince.
-  A test compares it with a search that tries every pair of starts.
+- Proved: no figure that counts against a shop is round, zero or from one of its closed days. A reported
+  run has at least `--min-run` different figures that count, and one of them is in the month.
+- Proved: a match that the search finds is judged too weak only if it lacks those figures, or if chance
+  is estimated to give it too often.
+- Only tested: that copies are found and reported at all, which months are searched, which registers
+  have too few figures to search, and that no return is in two runs. A test compares the search with one
+  that tries every pair of starting days.
+- Not proved: that the estimate of chance is right. Honest shops that reach a daily quota early in the
+  month and then tail off are often named (REVIEWS.md).
 
 **Uniform figures**
 
-- Proved: a shop is named if and only if it has `--min-days` different days in the month that aren't
-  closed, empty, round or whole household rations, there are `--min-peers` different similar shops, and
-  its spread is under a quarter of most of theirs, both with and without its exempt figures. So its
-  exempt days never bring a warning on.
-- Proved: the similar shops' figures are their own open days of the month. Low, median and high are
-  the figures at the right ranks, and spreads are compared with nothing rounded.
+- Proved: a shop is named if and only if three things hold. It has `--min-days` days in the month that
+  aren't closed, zero, round or whole household rations. There are `--min-peers` different similar shops.
+  And its spread is under a quarter of most of theirs, both with and without its round figures and whole
+  household rations. So those figures of its own, and its closed days, never cause a warning.
+- Proved: a similar shop is measured on its own open days of the month that issue grain. Each spread
+  leaves out the lowest and highest tenth of the days, and spreads are compared with nothing rounded.
 
 **The review**
 
 - Proved: the findings are just what those four checks give, each under its own shop and grain and
   with innocent explanations, which for a copied run include chance. If a check says that it can't
-  cover a register, the review has a gap under that shop and grain. So it has for a shop with no records.
-- Proved: a register that has returns in the month has a gap if it lacks one for an open day, up to
+  cover a register, that shop and grain get a limit. So does a shop with no records.
+- Proved: a register that has returns in the month gets a limit if an open day has no return, up to
   the last day of the month on which any shop has filed.
 - Proved: ranking lists each shop that has findings once, with all of its own, in order of points,
   missing grain, days and name.
 - Only tested: the report's words and tables, the rows that they cite, that it prints every finding and
-  gap, that the review adds no other gaps, and the exit codes.
+  limit, that the review adds no other limits, and the exit codes.
 
 **`--top`**
 
