@@ -1,38 +1,6 @@
 // Whole reports on districts whose shops were counted more than once.
 import time { YearMonth }
-import ./district
-import ./helpers { march }
-import ./report
-import ./review
-import ./thresholds { Thresholds }
-
-// The rows of a district's files. Its shops open from Monday to Saturday, and issue rice.
-data Records {
-  shops: List<Text>,
-  closures: Text = "",
-  counts: Text,
-  deliveries: Text = "",
-  returns: Text,
-}
-
-fn Records.report(
-  self,
-  month: YearMonth = march,
-  allowance: book.Rate = 5,
-  top: report.Top? = none,
-) -> Text {
-  loaded = district.load(which => match which {
-    :shops => "shop,open_days\n" + @shops.map(shop => "{shop},Mon-Sat\n").join("")
-    :closures => "shop,from,to\n{@closures}"
-    :entitlements => "grain,kg\nrice,35\n"
-    :stock => "shop,grain,date,kg\n{@counts}"
-    :deliveries => "shop,grain,date,kg\n{@deliveries}"
-    :returns => "shop,grain,date,kg\n{@returns}"
-  })
-
-  outcome = review.run(loaded, month, Thresholds { allowance }) else panic("there are returns")
-  report.text(outcome, top)
-}
+import ./helpers { Records }
 
 test "a count is a finding, a limit or nothing, by how far it is from the book" {
   counts = """
