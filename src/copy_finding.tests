@@ -1,0 +1,156 @@
+// Whole reports on districts whose shops' figures match.
+import ./helpers { Records, date }
+
+// Rows of returns from Monday to Saturday. Each word of `kilograms` is one day's.
+fn rows(shop: Str, first_day: Str, kilograms: Str) -> Text {
+  days = date(first_day).through(date("2026-03-31")).filter(day => day.weekday() != 7)
+  var out = ""
+  for at, figure in kilograms.words().list() { out.add("{shop},rice,{days[at]},{figure}\n") }
+  out
+}
+
+fn at_35_kg(households: Str) -> Text {
+  households.words().map(word => "{35 * (word.to_int() else panic("not a number"))}").join(" ")
+}
+
+test "honest shops that serve at most 24 households a day aren't named" {
+  // Each shop has a line for February and one for March. The first two match for 14 days by chance.
+  households = """
+    24 24 24 24 24 24 24 24 24 18 24 8 13 7 7 7 3 1 2 0 2 2 0 1
+    24 24 24 24 24 24 24 24 24 21 14 18 10 12 7 2 5 2 3 2 2 2 1 0 0 0
+    24 24 24 24 24 24 24 24 24 22 20 16 8 6 9 3 8 7 1 1 4 1 0 0
+    24 24 24 24 24 24 24 24 24 21 14 18 10 8 7 6 4 4 5 5 0 4 0 0 2 0
+    24 24 24 24 24 24 24 24 24 24 24 24 14 14 9 13 8 7 6 4 3 5 1 0
+    24 24 24 24 24 24 24 24 24 24 24 20 24 11 13 7 6 6 4 9 4 4 2 1 3 0
+    24 24 24 24 24 24 24 24 24 24 24 24 21 23 14 12 7 12 7 3 2 1 1 1
+    24 24 24 24 24 24 24 24 24 24 24 22 23 23 6 13 16 7 3 4 1 2 4 1 1 1
+    24 24 24 24 24 24 24 24 24 24 22 18 12 17 4 17 6 8 7 4 6 2 0 0
+    24 24 24 24 24 24 24 24 24 24 16 17 24 18 13 10 10 2 8 0 3 2 1 0 1 3
+    24 24 24 24 24 24 24 24 21 19 17 14 9 12 4 4 2 1 2 3 4 3 0 1
+    24 24 24 24 24 24 24 24 24 16 19 16 11 8 9 4 5 1 3 0 0 0 0 2 1 0
+    24 24 24 24 24 24 24 24 24 21 21 17 5 6 7 7 4 3 4 5 5 0 2 0
+    24 24 24 24 24 24 24 24 24 24 18 16 8 9 7 6 6 1 1 4 2 1 1 1 2 0
+    24 24 24 24 24 24 24 24 24 22 24 20 15 15 5 9 6 5 6 1 2 4 1 2
+    24 24 24 24 24 24 24 24 24 24 21 19 23 8 12 8 6 2 3 5 2 2 2 2 1 2
+    24 24 24 24 24 24 24 24 24 24 24 23 24 18 12 6 13 8 5 2 2 5 0 2
+    24 24 24 24 24 24 24 24 24 24 24 24 24 24 17 11 3 6 4 1 8 3 1 0 0 3
+    24 24 24 24 24 24 24 24 24 24 24 24 24 15 15 10 11 7 7 6 5 2 0 1
+    24 24 24 24 24 24 24 24 24 24 24 24 22 17 14 13 7 3 7 9 2 6 3 2 0 0
+    24 24 24 24 24 24 24 24 24 23 11 22 4 11 6 4 8 4 4 3 0 2 1 0
+    24 24 24 24 24 24 24 24 24 21 17 16 7 6 4 9 7 7 1 3 2 2 0 1 2 0
+    24 24 24 24 24 24 24 24 24 24 24 23 18 17 13 13 8 2 6 5 1 2 1 0
+    24 24 24 24 24 24 24 24 24 24 23 19 17 14 8 8 11 10 7 3 5 1 5 3 0 1
+    24 24 24 24 24 24 24 24 24 24 24 24 22 15 15 13 7 7 3 6 6 3 5 1
+    24 24 24 24 24 24 24 24 24 24 24 21 18 18 17 15 10 6 6 3 2 3 4 1 3 1
+    24 24 24 24 24 24 24 24 24 24 24 24 24 24 22 16 15 11 6 3 10 9 3 6
+    24 24 24 24 24 24 24 24 24 24 24 24 24 24 13 21 14 8 4 11 12 9 7 2 3 3
+    24 24 24 24 24 24 24 24 24 24 24 24 24 24 21 19 10 7 12 6 4 4 4 5
+    24 24 24 24 24 24 24 24 24 24 24 24 24 18 17 19 15 8 12 13 1 12 0 3 3 2
+    24 24 24 24 24 24 24 24 24 24 24 24 24 20 21 16 15 10 11 7 5 4 2 1
+    24 24 24 24 24 24 24 24 24 24 24 24 24 24 24 11 9 15 2 9 6 3 6 4 7 1
+    24 24 24 24 24 24 24 24 24 23 19 22 15 11 7 6 9 7 7 3 1 5 1 2
+    24 24 24 24 24 24 24 24 24 23 24 12 16 13 11 7 6 9 2 1 4 2 5 1 4 0
+    24 24 24 24 24 24 24 24 24 24 24 24 24 24 16 11 14 10 2 7 8 6 3 2
+    24 24 24 24 24 24 24 24 24 24 24 24 24 22 17 18 10 6 8 9 6 5 0 7 2 3
+    24 24 24 24 24 24 24 24 21 15 14 8 7 14 12 5 7 3 2 3 3 0 1 0
+    24 24 24 24 24 24 24 24 15 24 9 7 12 9 4 8 4 4 6 3 3 4 1 0 1 0
+    24 24 24 24 24 24 24 24 24 24 24 24 24 24 24 20 16 6 9 9 8 5 6 2
+    24 24 24 24 24 24 24 24 24 24 24 24 24 19 24 13 16 10 9 6 9 7 10 3 2 1
+    24 24 24 24 24 24 24 24 23 24 18 21 11 13 3 3 9 7 6 2 1 2 0 1
+    24 24 24 24 24 24 24 24 23 17 23 13 13 7 9 13 7 4 4 3 3 1 0 2 0 1
+    24 24 24 24 24 24 24 24 24 24 19 21 20 16 7 9 9 4 2 4 2 1 4 2
+    24 24 24 24 24 24 24 24 24 24 24 24 12 14 8 11 4 7 5 3 3 1 3 2 1 0
+    24 24 24 24 24 24 24 24 24 22 12 14 12 6 5 2 3 6 2 3 1 2 1 1
+    24 24 24 24 24 24 24 24 19 10 18 11 19 9 5 4 8 3 3 3 3 2 1 0 0 1
+    24 24 24 24 24 24 24 24 24 13 21 10 13 9 7 8 3 5 0 5 3 0 1 0
+    24 24 24 24 24 24 24 24 24 19 17 10 11 8 4 5 5 6 4 4 3 2 1 1 0 0
+    """
+  shops = ["Amba", "Belur"] + List.filled_by(22, at => "S{(at + 3).zero_pad(2)}")
+  var returns = ""
+  for at, shop in shops {
+    returns.add(rows(shop, "2026-02-02", at_35_kg(households.lines()[2 * at])))
+    returns.add(rows(shop, "2026-03-02", at_35_kg(households.lines()[2 * at + 1])))
+  }
+
+  expected = """
+    Ration returns for 2026-03
+    624 returns from 24 shops, up to 2026-03-31
+    Settings: --round-batch 5 --min-run 5 --min-days 12 --min-peers 5 --allowance 5
+
+    The checks found no reason for a second look.
+
+    Limits of this review, which don't count against any shop
+
+      Stock not checked, as there's no count in stock.csv:
+        rice: Amba, Belur, S03, S04, S05, S06, S07, S08, S09, S10, S11, S12, S13, S14, S15, S16,
+        S17, S18, S19, S20, S21, S22, S23, S24
+
+      Uniformity not checked, as too few days are left once standard figures are set aside:
+        rice: Amba, Belur, S03, S04, S05, S06, S07, S08, S09, S10, S11, S12, S13, S14, S15, S16,
+        S17, S18, S19, S20, S21, S22, S23, S24
+
+    """
+  expect Records { shops, returns }.report() == expected
+}
+
+test "a shop with a daily limit that copies a whole month is named, and every day counts" {
+  page = at_35_kg("24 24 24 24 24 24 24 24 24 19 18 24 17 14 12 7 4 9 7 7 3 2 1 2")
+  returns = rows("Amba", "2026-02-02", page) + rows("Amba", "2026-03-02", page)
+  expected = """
+    Ration returns for 2026-03
+    24 returns from 1 shop, up to 2026-03-28
+    Settings: --round-batch 5 --min-run 5 --min-days 12 --min-peers 5 --allowance 5
+
+    Reasons for a second look at 1 shop, strongest first. None is proof of wrongdoing.
+
+      Rank  Shop  Reasons
+         1  Amba  copied run
+
+    1. Amba
+
+      rice: copied run
+        24 figures from 2026-03-02 to 2026-03-28 match the shop's own from 2026-02-02 to 2026-02-28,
+        to the gram, passing over days with no issue. 24 of them count. The rows are in returns.csv.
+
+          Date        Row  Issued, kg  Same as     Row
+          2026-03-02   26         840  2026-02-02    2
+          2026-03-03   27         840  2026-02-03    3
+          2026-03-04   28         840  2026-02-04    4
+          2026-03-05   29         840  2026-02-05    5
+          2026-03-06   30         840  2026-02-06    6
+          2026-03-07   31         840  2026-02-07    7
+          2026-03-09   32         840  2026-02-09    8
+          2026-03-10   33         840  2026-02-10    9
+          2026-03-11   34         840  2026-02-11   10
+          2026-03-12   35         665  2026-02-12   11
+          2026-03-13   36         630  2026-02-13   12
+          2026-03-14   37         840  2026-02-14   13
+          2026-03-16   38         595  2026-02-16   14
+          2026-03-17   39         490  2026-02-17   15
+          2026-03-18   40         420  2026-02-18   16
+          2026-03-19   41         245  2026-02-19   17
+          2026-03-20   42         140  2026-02-20   18
+          2026-03-21   43         315  2026-02-21   19
+          2026-03-23   44         245  2026-02-23   20
+          2026-03-24   45         245  2026-02-24   21
+          2026-03-25   46         105  2026-02-25   22
+          2026-03-26   47          70  2026-02-26   23
+          2026-03-27   48          35  2026-02-27   24
+          2026-03-28   49          70  2026-02-28   25
+
+        Innocent explanations to check:
+        - An old sheet may have been sent or typed in again. Compare the shop's paper register.
+        - The same households may collect on a fixed rota.
+        - The match may be chance, which is likelier if most households come early in the month.
+
+    Limits of this review, which don't count against any shop
+
+      Stock not checked, as there's no count in stock.csv:
+        rice: Amba
+
+      Uniformity not checked, as too few days are left once standard figures are set aside:
+        rice: Amba
+
+    """
+  expect Records { shops: ["Amba"], returns }.report() == expected
+}
