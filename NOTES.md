@@ -60,10 +60,13 @@
   Its source is the same grain, and is never from a later month. Of equal sources, the earliest is cited,
   unless only a later one of the shop's own makes the run unlikely enough.
 - A register is listed under "Copying may be missed" if a copy of its whole month wouldn't be enough to
-  name it. It's still searched for a run that began in the month before.
+  name it. If the month has a stretch of one figure, that goes by its first 28 days, which are all that
+  a copy of February fills. A listed register is still searched.
 - Two shops that match within one month are both named, since either may hold the originals.
 - A run has to be so unlikely that, by a rough estimate, chance would give the district one in a
   hundred reviews. The same odds hold where every shop's month tails off alike.
+- A stretch of one figure goes on across round figures and closed days. Each of its days is shown, and
+  is among those that "count" and the days in question, though only the first adds to the odds.
 - The same number of households every day is only listed as not checked, since a quota would give that.
 - A shop isn't called uniform unless its figures are steady both with and without the exempt ones.
 - A similar shop's spread is measured on all of its open days, round figures included.

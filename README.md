@@ -58,7 +58,8 @@ too. Dates are written as 2026-03-31, and weights in kilograms with up to three 
   each of a finding's days, it's the milder *issues ahead of a delivery*.
 - **Copied run.** Figures match the shop's own earlier ones or another shop's, in the same order or
   date by date. It takes 5 different figures (`--min-run`), and more if the shop has few possible
-  totals or the district is large, where short runs match by chance.
+  totals or the district is large, where short runs match by chance. A stretch of days with the same
+  figure, as at a daily limit, weighs as just one day in that.
 - **Uniform figures.** The middle 80% of a shop's days, as a share of its median, spans less than a
   quarter of what most similar shops' do. Those have the same grain and group, and a median from half
   to double. It takes 12 days (`--min-days`) and 5 such shops (`--min-peers`) with as many days.
@@ -108,6 +109,12 @@ so 625 kg is missing, where 123.2 kg is allowed. Amba's count is 12.5 kg under, 
   though the grain may really be missing.
 - Where every shop's month tails off steeply, honest shops can match by chance. When each day had a
   fifth fewer households than the last, about one simulated review in ten named a shop.
+- No rule can always tell shops with a daily limit from copies. Among 600 simulated shops that serve at
+  most 24 households a day, fewer than one review in ten named an honest one. Of those that copied a
+  whole month, about four in five were named. The rest were listed under "Copying may be missed", as were
+  a third of the honest ones. A copy of just the days at the limit and a few more may be neither named
+  nor listed. Shops that stay at their limit for longer, or are so small that they often repeat a
+  figure, are more often only listed.
 - Only exact copies are found. One that's doubled, raised by a ration or altered every few days is
   neither found nor listed.
 - The same number of households every day, such as 420 kg with a 35 kg ration, is only listed as not
@@ -181,8 +188,8 @@ review", at the end of the report.
 - Only tested: that copies are found and reported at all, which months are searched, which registers
   have too few figures to search, and that no return is in two runs. A test compares the search with one
   that tries every pair of starting days.
-- Not proved: that the estimate of chance is right. Honest shops that reach a daily quota early in the
-  month and then tail off are often named (REVIEWS.md).
+- Not proved: that the estimate of chance is right. It's tested on simulated districts, including ones
+  whose shops reach a daily limit early in the month and then tail off.
 
 **Uniform figures**
 

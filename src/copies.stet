@@ -8,6 +8,7 @@ import ./thresholds { Thresholds }
 
 // A run has to be so unlikely that chance would give a district one in this many reviews.
 const reviews_per_coincidence = 100.0
+const days_in_february = 28
 
 pub data Copied { source_shop: Text, run: List<Pair>, verdict: Verdict }
 
@@ -110,7 +111,13 @@ fn triple(days: [Entry], at: Size) -> (Grams, Grams, Grams) {
 // Whether the month has enough to go on: the shop would be named if it had copied the whole page.
 // If not, a run that began in the month before may still be found.
 pub fn Search.can_check(self, subject: Size) -> Bool {
-  @would_convince(subject, @page(subject, @standard.month))
+  page = @page(subject, @standard.month)
+  fair = copy_rule.fair_figures(@registers[subject], page, @standard.thresholds)
+  has_stretch = fair.chunks_by(day => day.grams).any(same => same.size > 1)
+
+  // A stretch at a daily limit weighs little, so much rests on the month's last days, which a copy
+  // of February doesn't reach.
+  @would_convince(subject, fair.filter(day => not has_stretch or day.date.day <= days_in_february))
 }
 
 // Whether it would be a sign of copying if all these figures of the register's matched.

@@ -104,6 +104,14 @@ test "last month's figures don't make a month with too few of its own count as c
   expect not Search.new(registers, march, Thresholds {}).can_check(0)
 }
 
+test "a month with a stretch of one figure counts as checked only if 28 days of it would do" {
+  (start, is_checked) =
+    each((List.filled(19, 840), true), (List.filled(25, 840), false), (List.filled(25, 0), true))
+  shop = rice_shop("A", "2026-03-01", start + varied[..6])
+  search = Search.new([shop], march, Thresholds {})
+  expect search.can_check(0) == is_checked
+}
+
 test "a copy that's mostly a quota is found, with the quota as one of its five figures" {
   figures = [420, 420, 420, 420, 411, 420, 420, 420, 412, 420, 413, 420, 420, 420, 414, 420]
   copier = rice_shop("B", "2026-03-01", figures)

@@ -72,7 +72,10 @@ pub fn judge(register: Register, recent: [Entry], run: [Pair], standard: Standar
 // copying a figure would itself make that figure look common.
 fn odds_of(counted: [Pair], fair: [Entry]) -> F64 {
   var odds = 1.0
-  for pair in counted {
+  for at, pair in counted {
+    // A shop that's at its daily limit stays there, so a stretch of one figure weighs as one day.
+    if at > 0 and counted[at - 1].own.grams == pair.own.grams { continue }
+
     repeats =
       fair.count(day => day.grams == pair.own.grams and day != pair.own and day != pair.source)
     odds *= F64(fair.size) / F64(1 + repeats)

@@ -36,7 +36,12 @@ test "whole rations that aren't round can show copying" {
 test "a figure that the shop often reports weighs less" {
   expect judge_all(in_march([11, 12, 13, 14, 15, 16]), 46_656.0) is not none
   expect judge_all(in_march([11, 12, 13, 14, 15, 16]), 46_657.0) is none
-  expect judge_all(in_march([11, 12, 13, 14, 15, 15]))?.odds == 11_664.0
+  expect judge_all(in_march([15, 11, 12, 13, 14, 15]))?.odds == 11_664.0
+}
+
+test "a stretch of one figure weighs as one day, though each of its days counts" {
+  verdict = judge_all(in_march(each([15, 15, 11, 12, 13, 14], [15, 350, 0, 15, 11, 12, 13, 14])))
+  expect verdict?.odds == 3888.0 and verdict?.counted.size == 6
 }
 
 test "a run has to reach the month under review" {
