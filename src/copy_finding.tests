@@ -154,3 +154,36 @@ test "a shop with a daily limit that copies a whole month is named, and every da
     """
   expect Records { shops: ["Amba"], returns }.report() == expected
 }
+
+test "a shop with no earlier figures is listed, unless it already is for having too few" {
+  amba = "626.870 453.218 624.409 473.836 457.074 631.747 552.466 483.109 320.332 441.637"
+  belur = "426.561 301.094 268.814 321.286 509.461 363.763 385.256 602.343 478.674 578.544 407.824"
+  chandor = "0 470.803 515.941 452.305 550.953 433.978 530.023 556.747 463.687 556.316 371.837"
+  returns = rows("Amba", "2026-03-02", amba)
+    + rows("Belur", "2026-02-28", belur)
+    + rows("Chandor", "2026-02-28", chandor)
+    + rows("Devli", "2026-03-02", "350 ".repeat(10))
+  expected = """
+    Ration returns for 2026-03
+    40 returns from 4 shops, up to 2026-03-12
+    Settings: --round-batch 5 --min-run 5 --min-days 12 --min-peers 5 --allowance 5
+
+    The checks found no reason for a second look.
+
+    Limits of this review, which don't count against any shop
+
+      Stock not checked, as there's no count in stock.csv:
+        rice: Amba, Belur, Chandor, Devli
+
+      Copying may be missed, as the month has too few different figures that count:
+        rice: Devli
+
+      Copying may be missed, as the shop has no returns from an earlier month:
+        rice: Amba, Chandor
+
+      Uniformity not checked, as grain was issued on too few open days:
+        rice: Amba, Belur, Chandor, Devli
+
+    """
+  expect Records { shops: ["Amba", "Belur", "Chandor", "Devli"], returns }.report() == expected
+}
