@@ -13,6 +13,7 @@ pub table Reason      | heading: Str {
   within_allowance    | "Counts that differ from the book by no more than the allowance"
   may_be_unfiled      | "Counts under the book, which open days with no return may explain"
   too_few_figures     | "Copying may be missed, as the month has too few different figures that count"
+  no_earlier_month    | "Copying may be missed, as the shop has no returns from an earlier month"
   too_few_days        | "Uniformity not checked, as grain was issued on too few open days"
   too_few_ordinary    | "Uniformity not checked, as too few days are left once standard figures are set aside"
   too_few_peers       | "Uniformity not checked, as there are too few similar shops"

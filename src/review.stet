@@ -45,6 +45,10 @@ spec fn has_returns(register: Register, month: YearMonth) -> Bool {
   any day in register.returns { day.date.year_month() == month }
 }
 
+spec fn has_earlier_figures(register: Register, month: YearMonth) -> Bool {
+  any day in register.returns { day.date.year_month() < month and day.grams > 0 }
+}
+
 spec fn has_return_on(registers: [Register], date: Date) -> Bool {
   any register in registers { register.returns.any(day => day.date == date) }
 }
@@ -176,6 +180,14 @@ fn check(search: copies.Search, peers: [Peer], at: Size, last_day: Date) -> Chec
   spec thresholds = search.standard.thresholds
   spec counted = check_counts(own, month, thresholds.allowance)
   claim are_fair(result.findings, own, month)
+
+  // A shop that has nothing earlier to be compared with never passes as checked for copying.
+  claim if has_returns(own, month) and not has_earlier_figures(own, month) {
+    any gap in result.gaps {
+      gap.reason is :too_few_figures | :no_earlier_month and gaps.is_about(gap, own)
+    }
+  }
+
   claim if has_returns(own, month) {
     spec first = check_stock(own, month)
     spec second = check_copies(search, at)
