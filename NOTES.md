@@ -25,6 +25,8 @@
 10. Entering a count never changes which earlier days are short.
 11. `--top` never changes which shops are in the table, their ranks and reasons, or the exit code.
 12. With `--top N`, each of the first N shops' sections reads just as it does without it.
+13. A shop with no earlier figures to compare with is always listed as one where copying may be missed,
+    if it filed in the month.
 
 ## Other rules that a user would notice
 
@@ -59,9 +61,11 @@
   One that matches only date by date is judged on the month reviewed alone.
   Its source is the same grain, and is never from a later month. Of equal sources, the earliest is cited,
   unless only a later one of the shop's own makes the run unlikely enough.
-- A register is listed under "Copying may be missed" if a copy of its whole month wouldn't be enough to
-  name it. If the month has a stretch of one figure, that goes by its first 28 days, which are all that
-  a copy of February fills. A listed register is still searched.
+- A register is listed as having "too few different figures" if a copy of its whole month wouldn't be
+  enough to name it. If the month has a stretch of one figure, that goes by its first 28 days, which are
+  all that a copy of February fills. A listed register is still searched.
+- Any return above 0 gives a register an earlier month, however old, and even if it's round or from a
+  closed day.
 - Two shops that match within one month are both named, since either may hold the originals.
 - A run has to be so unlikely that, by a rough estimate, chance would give the district one in a
   hundred reviews. The same odds hold where every shop's month tails off alike.

@@ -59,7 +59,9 @@ too. Dates are written as 2026-03-31, and weights in kilograms with up to three 
 - **Copied run.** Figures match the shop's own earlier ones or another shop's, in the same order or
   date by date. It takes 5 different figures (`--min-run`), and more if the shop has few possible
   totals or the district is large, where short runs match by chance. A stretch of days with the same
-  figure, as at a daily limit, weighs as just one day in that.
+  figure, as at a daily limit, weighs as just one day in that. A shop's grain is listed under "Copying
+  may be missed" if its month has too few different figures to tell, or else if it has no return above 0
+  from an earlier month. That changes no rank or exit code.
 - **Uniform figures.** The middle 80% of a shop's days, as a share of its median, spans less than a
   quarter of what most similar shops' do. Those have the same grain and group, and a median from half
   to double. It takes 12 days (`--min-days`) and 5 such shops (`--min-peers`) with as many days.
@@ -185,6 +187,9 @@ review", at the end of the report.
   run has at least `--min-run` different figures that count, and one of them is in the month.
 - Proved: a match that the search finds is judged too weak only if it lacks those figures, or if chance
   is estimated to give it too often.
+- Proved: a register with returns in the month, but none above 0 before it, always gets a limit that says
+  copying may be missed. It gets the one about an earlier month just when it isn't listed for too few
+  figures.
 - Only tested: that copies are found and reported at all, which months are searched, which registers
   have too few figures to search, and that no return is in two runs. A test compares the search with one
   that tries every pair of starting days.

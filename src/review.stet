@@ -336,19 +336,27 @@ fn check_copies(search: copies.Search, at: Size) -> Checked {
     result.findings[index] == copy_finding.describe(own, copied)
   }
 
-  claim if search.can_check(at) {
+  claim if not search.can_check(at) {
+    result.gaps == [gaps.of(own, :too_few_figures)]
+  } else if has_earlier_figures(own, search.standard.month) {
     result.gaps.is_empty()
   } else {
-    result.gaps == [gaps.of(own, :too_few_figures)]
+    result.gaps == [gaps.of(own, :no_earlier_month)]
   }
 
   register = search.registers[at]
-  found = search.copies_in(at)
-
-  Checked {
-    findings: found.map(copied => copy_finding.describe(register, copied)),
-    gaps: if search.can_check(at) { [] } else { [gaps.of(register, :too_few_figures)] },
+  findings = search.copies_in(at).map(copied => copy_finding.describe(register, copied))
+  if not search.can_check(at) {
+    return Checked { findings, gaps: [gaps.of(register, :too_few_figures)] }
   }
+
+  if not register.returns.any(
+    day => day.date < search.standard.month.first_day() and day.grams > 0
+  ) {
+    return Checked { findings, gaps: [gaps.of(register, :no_earlier_month)] }
+  }
+
+  Checked { findings }
 }
 
 fn check_uniformity(
