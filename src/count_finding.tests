@@ -1,6 +1,6 @@
 // Whole reports on districts whose shops were counted more than once.
 import time { YearMonth }
-import ./helpers { Records }
+import ./helpers { Records, date }
 
 test "a count is a finding, a limit or nothing, by how far it is from the book" {
   counts = """
@@ -551,4 +551,140 @@ test "with --top, every difference from the book is still in the report once" {
         rice: Devli (2 kg under on 2026-03-03)
     """
   expect records.report(top: 1).contains(expected)
+}
+
+// Rows of 175 kg, from Monday to Saturday.
+fn steady(shop: Str, first: Str, last: Str) -> Text {
+  days = date(first).through(date(last)).filter(day => day.weekday() != 7)
+  days.map(day => "{shop},rice,{day},175\n").join("")
+}
+
+test "a typo last June doesn't excuse a loss in March" {
+  counts = "Amba,rice,2026-03-01,10000\nAmba,rice,2026-04-01,0\n"
+  returns = "Amba,rice,2025-06-02,17500\n"
+    + steady("Amba", "2026-03-02", "2026-03-09")
+    + steady("Amba", "2026-03-11", "2026-03-31")
+  expected = """
+    Ration returns for 2026-03
+    25 returns from 1 shop, up to 2026-03-31
+    Settings: --round-batch 5 --min-run 5 --min-days 12 --min-peers 5 --allowance 5
+
+    Reasons for a second look at 1 shop, strongest first. None is proof of wrongdoing.
+
+      Rank  Shop  Reasons
+         1  Amba  grain missing at a count
+
+    1. Amba
+
+      rice: grain missing at a count
+        The count on 2026-04-01 is 5,625 kg under the book. The allowance is 50 kg.
+
+          Item                 Weight, kg  Rows
+          Count on 2026-03-01      10,000  stock.csv row 2
+          Delivered                     0
+          Issued                    4,375  returns.csv rows 3-27
+          Book                      5,625
+          Count on 2026-04-01           0  stock.csv row 3
+
+        Innocent explanations to check:
+        - Grain may have been issued on 1 open day with no return.
+        - Grain may have spoiled, or been lent to another shop, with no record.
+        - A delivery may have been entered twice, or under the wrong date or shop.
+        - A count may be wrong, or may have been taken after the day's issues began.
+
+    Limits of this review, which don't count against any shop
+
+      Open days with no return, taken as nothing issued:
+        rice: Amba (1 day)
+
+      Copying may be missed, as the month has too few different figures that count:
+        rice: Amba
+
+      Uniformity not checked, as too few days are left once standard figures are set aside:
+        rice: Amba
+
+    """
+  expect Records { shops: ["Amba"], counts, returns }.report() == expected
+}
+
+test "a count on March 9 allows for a return of January 8, but not of January 7" {
+  counts = """
+    Amba,rice,2026-03-02,2000
+    Amba,rice,2026-03-09,625
+    Belur,rice,2026-03-02,2000
+    Belur,rice,2026-03-09,625
+    Chandor,rice,2026-03-02,2000
+    Chandor,rice,2026-03-09,1500
+    """
+  returns = "Amba,rice,2026-01-08,700\n"
+    + steady("Amba", "2026-03-03", "2026-03-07")
+    + "Belur,rice,2026-01-07,700\n"
+    + steady("Belur", "2026-03-03", "2026-03-07")
+    + "Chandor,rice,2026-01-07,700\n"
+  expected = """
+    Ration returns for 2026-03
+    10 returns from 2 shops, up to 2026-03-07
+    Settings: --round-batch 5 --min-run 5 --min-days 12 --min-peers 5 --allowance 5
+
+    Reasons for a second look at 2 shops, strongest first. None is proof of wrongdoing.
+
+      Rank  Shop     Reasons
+         1  Belur    grain missing at a count
+         2  Chandor  grain missing at a count
+
+    1. Belur
+
+      rice: grain missing at a count
+        The count on 2026-03-09 is 500 kg under the book. The allowance is 10 kg.
+
+          Item                 Weight, kg  Rows
+          Count on 2026-03-02       2,000  stock.csv row 4
+          Delivered                     0
+          Issued                      875  returns.csv rows 9-13
+          Book                      1,125
+          Count on 2026-03-09         625  stock.csv row 5
+
+        Innocent explanations to check:
+        - Grain may have been issued on 1 open day with no return.
+        - Grain may have spoiled, or been lent to another shop, with no record.
+        - A delivery may have been entered twice, or under the wrong date or shop.
+        - A count may be wrong, or may have been taken after the day's issues began.
+
+    2. Chandor
+
+      rice: grain missing at a count
+        The count on 2026-03-09 is 500 kg under the book. The allowance is 10 kg.
+
+          Item                 Weight, kg  Rows
+          Count on 2026-03-02       2,000  stock.csv row 6
+          Delivered                     0
+          Issued                        0
+          Book                      2,000
+          Count on 2026-03-09       1,500  stock.csv row 7
+
+        Innocent explanations to check:
+        - Grain may have been issued on 6 open days with no return.
+        - Grain may have spoiled, or been lent to another shop, with no record.
+        - A delivery may have been entered twice, or under the wrong date or shop.
+        - A count may be wrong, or may have been taken after the day's issues began.
+
+    Limits of this review, which don't count against any shop
+
+      No returns for the month:
+        rice: Chandor
+
+      Open days with no return, taken as nothing issued:
+        rice: Amba (1 day), Belur (1 day)
+
+      Counts under the book, which open days with no return may explain:
+        rice: Amba (500 kg under on 2026-03-09)
+
+      Copying may be missed, as the month has too few different figures that count:
+        rice: Amba, Belur
+
+      Uniformity not checked, as grain was issued on too few open days:
+        rice: Amba, Belur
+
+    """
+  expect Records { shops: ["Amba", "Belur", "Chandor"], counts, returns }.report() == expected
 }
