@@ -95,6 +95,14 @@ fn compare(register: Register, previous: Entry, count: Entry, rate: Rate) -> Com
     == (result.book - count.grams
       > result.allowance + result.unfiled_days * largest_return(register, count))
 
+  // A loss is only ever excused by what the shop issued in the 60 days before the count.
+  claim if result.verdict == :may_be_unfiled {
+    any day in register.returns {
+      1 <= time.days_between(day.date, count.date) <= 60
+        and result.book - count.grams <= result.allowance + result.unfiled_days * day.grams
+    }
+  }
+
   last_day = day_before(count)
   delivered = stock.total(register.deliveries, previous.date, last_day)
   issued = stock.total(register.returns, previous.date, last_day)
