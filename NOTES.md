@@ -2,10 +2,7 @@
 
 ## Open questions about the spec
 
-1. **May `--top` leave out the weight of a count's difference?** Rule 8 wants every gram in the report,
-   and a shop past the cut has no section to give it. The ticket for `--top` lets rows and innocent
-   explanations wait, but doesn't mention rule 8, so the rule is kept. Each such count is given in a line
-   of its own, after "Not shown in full". If rule 8 is only for the whole report, those lines can go.
+None.
 
 ## Rules that must always hold
 
@@ -19,7 +16,7 @@
 7. Nothing is passed over in silence: a bad row stops the run, and a check that couldn't be made
    is listed.
 8. Every gram of difference between a judged count and its book appears in the report exactly once,
-   as a finding or a limit.
+   as a finding or a limit. That holds with `--top` too.
 9. A shop is named for a count if and only if the difference exceeds all that's allowed: the allowance,
    and for a loss, what missing returns may hide.
 10. Entering a count never changes which earlier days are short.
@@ -27,6 +24,7 @@
 12. With `--top N`, each of the first N shops' sections reads just as it does without it.
 13. A shop with no earlier figures to compare with is always listed as one where copying may be missed,
     if it filed in the month.
+14. A return from over 60 days before a count never adds to what missing returns may excuse.
 
 ## Other rules that a user would notice
 

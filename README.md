@@ -96,7 +96,9 @@ any whole number from 0 to 1000.
 | under by more than that too | *grain missing at a count*, with the whole loss |
 
 Missing returns may hide honest issues. So for each open day in the book's span that has no return, a
-loss is also allowed the shop's largest return of that grain from before the later count, if it has one.
+loss is also allowed the shop's largest return of that grain from the 60 days before the later count.
+For a count on 9 March 2026, that's 8 January through 8 March. With no return in those days, nothing
+more is allowed.
 
 In example/, a visit on 19 March found 6,120 kg at Jalna. Its book is 1,390 + 23,250 - 17,895 = 6,745 kg,
 so 625 kg is missing, where 123.2 kg is allowed. Amba's count is 12.5 kg under, and is only listed.
@@ -106,6 +108,8 @@ so 625 kg is missing, where 123.2 kg is allowed. Amba's count is 12.5 kg under, 
 - Not every whole number of rations is round. With a 35 kg ration, 70 or 140 kg can count toward a
   copied run. `--round-batch 1` exempts them all, but then finds no copy made of whole rations.
 - Round figures and issues on closed days still count toward stock and the book.
+- A typo in the 60 days before a count, such as 17500 for 175, can still excuse a loss if an open day has
+  no return. The loss is then only listed, and the typo's row isn't cited.
 - The thresholds and file formats haven't been tried on a real district's returns.
 - A shortfall in a month's last week gets the milder finding if next month's usual delivery covers it,
   though the grain may really be missing.
@@ -164,6 +168,8 @@ review", at the end of the report.
 - Proved: the book is exact, and the allowance is rounded down to a gram. A count gives a finding if
   and only if it's over by more than the allowance, or under by more than the allowance and what
   missing returns may hide. A finding of missing grain is ranked by its whole loss.
+- Proved: what missing returns may hide goes by the largest return of the 60 days before the count, and
+  no older return ever excuses a loss.
 - Proved: a judged count that differs from its book gives exactly one finding or one limit, and an exact
   match gives neither.
 - Only tested: the weights and dates as they're printed, which heading a limit is under, and the order

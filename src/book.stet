@@ -4,6 +4,9 @@ import ./grams { Grams, Total }
 import ./register { Entry, Register }
 import ./stock
 
+// A day with no return is allowed the largest return from this many days before the count.
+const days_looked_back = 60
+
 // Grams for each kilogram that a shop had, for spillage and scales.
 pub type Rate = Int where 0 <= it <= 1000
 
@@ -125,13 +128,19 @@ fn compare(register: Register, previous: Entry, count: Entry, rate: Rate) -> Com
   Comparison { previous, count, delivered, issued, book, allowance, unfiled_days, verdict }
 }
 
-// The most that the shop issued on any day before the count, or 0 if it has no such return.
+// The most that the shop issued on one day shortly before the count, or 0 if it has no such return.
 fn largest_return(register: Register, count: Entry) -> Grams {
   claim every day in register.returns {
-    if day.date < count.date { day.grams <= result }
+    if 1 <= time.days_between(day.date, count.date) <= 60 { day.grams <= result }
   }
 
-  claim result == 0 or any day in register.returns { day.date < count.date and day.grams == result }
+  claim result == 0 or any day in register.returns {
+    1 <= time.days_between(day.date, count.date) <= 60 and day.grams == result
+  }
 
-  register.returns.filter(day => day.date < count.date).map(day => day.grams).max() else 0
+  recent = register.returns.filter(day => {
+    day.date < count.date and time.days_between(day.date, count.date) <= days_looked_back
+  })
+
+  recent.map(day => day.grams).max() else 0
 }

@@ -48,8 +48,9 @@ test "the largest weights give an exact book and allowance" {
   expect comparison.allowance == comparison.book
 }
 
-test "a day with no return is allowed the largest return before the count, however old" {
-  returns = [entry("2025-06-01", 300), entry("2026-03-02", 100), entry("2026-03-05", 900)]
+test "a day with no return is allowed the largest return of the 60 days before the count" {
+  earlier = [entry("2026-01-03", 800), entry("2026-01-04", 300)]
+  returns = earlier[..] + [entry("2026-03-02", 100), entry("2026-03-05", 900)]
   for (grams, verdict) in [(295, Verdict.may_be_unfiled), (294, :missing), (906, :surplus)] {
     counts = [entry("2026-03-02", 1000), entry("2026-03-05", grams)]
     expect verdicts(Register { shop: "A", grain: "rice", counts, returns }) == [verdict]
@@ -59,13 +60,20 @@ test "a day with no return is allowed the largest return before the count, howev
 // What a day had: a count at its start, a delivery and a return.
 data Day { counted: u8?, delivered: u8, issued: u8? }
 type Days = List<Day> where it.size <= 40
+type Age = Int where 1 <= it <= 70
 
-test "agrees with a book that's kept day by day" (days: Days, rate: Rate, is_early: Bool) {
+test "agrees with a book that's kept day by day" (
+  days: Days,
+  rate: Rate,
+  is_early: Bool,
+  age: Age,
+) {
   start = date(if is_early { "2026-02-26" } else { "2026-03-26" })
   var register = Register {
     shop: "A",
     grain: "rice",
     calendar: Calendar { weekdays: [1, 2, 4, 5] },
+    returns: [Entry { date: start.plus_days(-age) else panic("too old"), grams: 999, row: 0 }],
   }
 
   var had = 0, balance = 0, unfiled = 0, largest = 0, expected = List<(Date, Total, Int, Verdict)>()
@@ -77,7 +85,8 @@ test "agrees with a book that's kept day by day" (days: Days, rate: Rate, is_ear
         var verdict: Verdict = if loss == 0 { :exact } else { :within_allowance }
         if -loss > allowed { verdict = :surplus }
         if loss > allowed { verdict = :may_be_unfiled }
-        if loss > allowed + unfiled * largest { verdict = :missing }
+        most = if age + at <= 60 { 999 } else { largest }
+        if loss > allowed + unfiled * most { verdict = :missing }
         expected.push((day, loss, unfiled, verdict))
       }
 
