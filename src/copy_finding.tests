@@ -187,3 +187,133 @@ test "a shop with no earlier figures is listed, unless it already is for having 
     """
   expect Records { shops: ["Amba", "Belur", "Chandor", "Devli"], returns }.report() == expected
 }
+
+// New opens on March 5, and fills March 9 to 13 with Old's figures from March 2 to 6.
+fn new_and_old(closures: Str) -> Records {
+  earlier = "647.531 559.906 272.433"
+  copied = "328.966 371.593 582.849 329.493 524.297"
+  february = """
+    374.761 560.714 535.332 318.379 443.963 566.628 498.540 578.057 554.533 284.355 567.508 256.903
+    496.012 385.976 538.769 372.856 350.529 625.992 496.553 533.626 538.165 499.746 458.212 585.055
+    """
+  later = "454.439 638.629 257.941 602.012 283.570 333.571"
+  Records {
+    shops: ["New", "Old"],
+    closures: "New,2026-03-01,2026-03-04\n{closures}",
+    returns: rows("New", "2026-03-05", "{earlier} {copied}")
+      + rows("Old", "2026-02-02", "{february} {copied} {later}"),
+  }
+}
+
+test "a match within the month that's enough to name one shop names both" {
+  expected = """
+    Ration returns for 2026-03
+    19 returns from 2 shops, up to 2026-03-13
+    Settings: --round-batch 5 --min-run 5 --min-days 12 --min-peers 5 --allowance 5
+
+    Reasons for a second look at 2 shops, strongest first. None is proof of wrongdoing.
+
+      Rank  Shop  Reasons
+         1  New   copied run
+         2  Old   copied run
+
+    1. New
+
+      rice: copied run
+        5 figures from 2026-03-09 to 2026-03-13 match those of Old from 2026-03-02 to 2026-03-06, to
+        the gram, passing over days with no issue. 5 of them count. The rows are in returns.csv.
+
+          Date        Row  Issued, kg  Same as     Row
+          2026-03-09    5     328.966  2026-03-02   34
+          2026-03-10    6     371.593  2026-03-03   35
+          2026-03-11    7     582.849  2026-03-04   36
+          2026-03-12    8     329.493  2026-03-05   37
+          2026-03-13    9     524.297  2026-03-06   38
+
+        Innocent explanations to check:
+        - One shop's sheet may have been typed in under both names. Compare their paper registers.
+        - One dealer may run both shops, and split a joint total between them.
+        - This shop's figures may be the originals. The dates don't show who copied whom.
+        - The match may be chance, which is likelier if most households come early in the month.
+
+    2. Old
+
+      rice: copied run
+        5 figures from 2026-03-02 to 2026-03-06 match those of New from 2026-03-09 to 2026-03-13, to
+        the gram, passing over days with no issue. 5 of them count. The rows are in returns.csv.
+
+          Date        Row  Issued, kg  Same as     Row
+          2026-03-02   34     328.966  2026-03-09    5
+          2026-03-03   35     371.593  2026-03-10    6
+          2026-03-04   36     582.849  2026-03-11    7
+          2026-03-05   37     329.493  2026-03-12    8
+          2026-03-06   38     524.297  2026-03-13    9
+
+        Innocent explanations to check:
+        - One shop's sheet may have been typed in under both names. Compare their paper registers.
+        - One dealer may run both shops, and split a joint total between them.
+        - This shop's figures may be the originals. The dates don't show who copied whom.
+        - The match may be chance, which is likelier if most households come early in the month.
+
+    Limits of this review, which don't count against any shop
+
+      Stock not checked, as there's no count in stock.csv:
+        rice: New, Old
+
+      Copying may be missed, as the shop has no returns from an earlier month:
+        rice: New
+
+      Uniformity not checked, as grain was issued on too few open days:
+        rice: New, Old
+
+    """
+  expect new_and_old("").report() == expected
+}
+
+test "a shop isn't named for another's match if too few of its figures count" {
+  expected = """
+    Ration returns for 2026-03
+    19 returns from 2 shops, up to 2026-03-13
+    Settings: --round-batch 5 --min-run 5 --min-days 12 --min-peers 5 --allowance 5
+
+    Reasons for a second look at 1 shop, strongest first. None is proof of wrongdoing.
+
+      Rank  Shop  Reasons
+         1  Old   copied run
+
+    1. Old
+
+      rice: copied run
+        5 figures from 2026-03-02 to 2026-03-06 match those of New from 2026-03-09 to 2026-03-13, to
+        the gram, passing over days with no issue. 5 of them count. The rows are in returns.csv.
+
+          Date        Row  Issued, kg  Same as     Row
+          2026-03-02   34     328.966  2026-03-09    5
+          2026-03-03   35     371.593  2026-03-10    6
+          2026-03-04   36     582.849  2026-03-11    7
+          2026-03-05   37     329.493  2026-03-12    8
+          2026-03-06   38     524.297  2026-03-13    9
+
+        Innocent explanations to check:
+        - One shop's sheet may have been typed in under both names. Compare their paper registers.
+        - One dealer may run both shops, and split a joint total between them.
+        - This shop's figures may be the originals. The dates don't show who copied whom.
+        - The match may be chance, which is likelier if most households come early in the month.
+
+    Limits of this review, which don't count against any shop
+
+      Issues on closed days, counted toward stock only:
+        rice: New (returns.csv row 5)
+
+      Stock not checked, as there's no count in stock.csv:
+        rice: New, Old
+
+      Copying may be missed, as the shop has no returns from an earlier month:
+        rice: New
+
+      Uniformity not checked, as grain was issued on too few open days:
+        rice: New, Old
+
+    """
+  expect new_and_old("New,2026-03-09,2026-03-09\n").report() == expected
+}
