@@ -258,6 +258,45 @@ fn every_run(own: [Entry], source: Register, is_same_shop: Bool) -> List<List<Pa
   })
 }
 
+fn figures_since(register: Register, first_month: Int) -> List<Entry> {
+  register.returns.filter(day => day.grams > 0 and first_month <= day.date.month <= 3)
+}
+
+// The shop's side of each match within March that's enough to name the other shop.
+fn shared_runs(register: Register, other: Register, standard: Standard) -> List<List<Pair>> {
+  if other.shop == register.shop or other.grain != register.grain { return [] }
+
+  in_march = Register { ..register, returns: figures_since(register, 3) }
+  every_run(figures_since(other, 3), in_march, false)
+    .filter(run => copy_rule.judge(other, figures_since(other, 2), run, standard) is not none)
+    .map(run => run.map(pair => Pair { own: pair.source, source: pair.own }))
+}
+
+test "a match within the month names both shops, unless too few figures count" (seed: Int) {
+  registers = tangled(seed)
+  var search = Search.new(registers, march, Thresholds { min_run: each(3, 4, 5) })
+  search.standard.least_odds = each(1.0, 100.0, 500.0, 20_000.0)
+  standard = search.standard
+  for subject, register in registers {
+    copies = search.copies_in(subject)
+    cited = copies.flat_map(copied => copied.run.map(pair => pair.own))
+    for run in registers.flat_map(other => shared_runs(register, other, standard)) {
+      counted = run.map(pair => pair.own).filter(day => {
+        day.grams % 175_000 != 0 and register.calendar.is_open(day.date)
+      })
+
+      expect Set.of(counted.map(day => day.grams)).size < standard.thresholds.min_run
+        or counted.any(day => cited.has(day))
+    }
+
+    // Nothing else names a shop whose own odds are too low.
+    for copied in copies.filter(it => it.verdict.odds < standard.least_odds) {
+      source = registers.first_where(it => it.shop == copied.source_shop) else panic("no such shop")
+      expect shared_runs(register, source, standard).any(run => copied.run.all(it => run.has(it)))
+    }
+  }
+}
+
 test "no convincing run is left out, by a search that tries everything" (seed: Int) {
   registers = tangled(seed)
   var search = Search.new(registers, march, Thresholds { min_run: each(3, 4, 5) })
