@@ -2,7 +2,11 @@
 
 ## Open questions about the spec
 
-None.
+1. **Should a match that begins in the month before name both shops?** The ticket speaks of a match "within
+   the month reviewed", so only the days that both shops have in that month are weighed for it. If a
+   match needs the earlier days to convince, each shop still goes by its own odds, and just one may be
+   named. That's right if one shop's March repeats the other's February, but less so if both shops'
+   February matches too.
 
 ## Rules that must always hold
 
@@ -25,6 +29,8 @@ None.
 13. A shop with no earlier figures to compare with is always listed as one where copying may be missed,
     if it filed in the month.
 14. A return from over 60 days before a count never adds to what missing returns may excuse.
+15. When a match within the month names one shop, it names the other too, unless too few of that shop's
+    figures count. Round figures and closed days still never count against either.
 
 ## Other rules that a user would notice
 
@@ -64,7 +70,9 @@ None.
   all that a copy of February fills. A listed register is still searched.
 - Any return above 0 gives a register an earlier month, however old, and even if it's round or from a
   closed day.
-- Two shops that match within one month are both named, since either may hold the originals.
+- A shop that's named only by the other's odds is shown the part of the match that's within the month.
+  Days that are already in one of its runs are left out, and the rest needs `--min-run` different figures.
+  It's named even if the other shop's finding cites an earlier source for those days.
 - A run has to be so unlikely that, by a rough estimate, chance would give the district one in a
   hundred reviews. The same odds hold where every shop's month tails off alike.
 - A stretch of one figure goes on across round figures and closed days. Each of its days is shown, and

@@ -62,6 +62,9 @@ too. Dates are written as 2026-03-31, and weights in kilograms with up to three 
   figure, as at a daily limit, weighs as just one day in that. A shop's grain is listed under "Copying
   may be missed" if its month has too few different figures to tell, or else if it has no return above 0
   from an earlier month. That changes no rank or exit code.
+  If two shops' match within the month is enough to name either, both are named, each with its own rows,
+  since either may hold the originals. But a shop isn't named if under `--min-run` different figures of
+  that match count for it.
 - **Uniform figures.** The middle 80% of a shop's days, as a share of its median, spans less than a
   quarter of what most similar shops' do. Those have the same grain and group, and a median from half
   to double. It takes 12 days (`--min-days`) and 5 such shops (`--min-peers`) with as many days.
@@ -198,7 +201,8 @@ review", at the end of the report.
   figures.
 - Only tested: that copies are found and reported at all, which months are searched, which registers
   have too few figures to search, and that no return is in two runs. A test compares the search with one
-  that tries every pair of starting days.
+  that tries every pair of starting days. That a match within the month names both shops is tested in
+  the same way.
 - Not proved: that the estimate of chance is right. It's tested on simulated districts, including ones
   whose shops reach a daily limit early in the month and then tail off.
 

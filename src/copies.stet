@@ -13,7 +13,12 @@ const days_in_february = 28
 pub data Copied { source_shop: Text, run: List<Pair>, verdict: Verdict }
 
 type Place { register: Size, at: Size }
-type Proposal { source: Size, run: List<Pair> }
+
+type Proposal {
+  source: Size,
+  run: List<Pair>,
+  names_source: Bool = false,  // It's a match within the month that's enough to name the source.
+}
 
 pub type Search {
   pub readonly registers: [Register],
@@ -23,7 +28,11 @@ pub type Search {
   figures: List<List<Entry>>,
   triples: Map<(Grams, Grams, Grams), List<Place>>,  // Where each three figures in a row begin.
   by_day_of_month: Map<(time.Day, Grams), List<Place>>,
+  leads: List<List<Proposal>> = [],  // For each register, the runs that convince, best first.
 }
+  claim every subject, proposals in @leads {
+    every proposal in proposals { is_real(@registers, subject, proposal) }
+  }
   claim every key, places in @by_day_of_month {
     every place in places { is_day_of_month(@figures, place, key.0) }
   }
@@ -68,6 +77,7 @@ spec fn is_real(registers: [Register], subject: Int, proposal: Proposal) -> Bool
 
 spec fn are_real(registers: [Register], subject: Int, proposals: Proposals) -> Bool {
   proposals.from_itself.all(proposal => is_real(registers, subject, proposal))
+    and proposals.same_month.all(proposal => is_real(registers, subject, proposal))
     and every _, proposal in proposals.by_rows { is_real(registers, subject, proposal) }
 }
 
@@ -76,14 +86,30 @@ pub fn Search.new(registers: [Register], month: YearMonth, thresholds: Threshold
   claim result.registers == registers
   claim result.standard.month == month, result.standard.thresholds == thresholds
 
+  // Each of the month's figures is tried against every other, so a large district sees more
+  // coincidences than a small one.
+  in_month = registers.sum(register => register.returns_in(month).count(day => day.grams > 0))
+  tries = F64(in_month) * F64(registers.sum(register => figures_of(register, month).size))
+  Search.by_standard(registers, Standard {
+    month,
+    thresholds,
+    least_odds: tries * reviews_per_coincidence,
+  })
+}
+
+fn figures_of(register: Register, month: YearMonth) -> List<Entry> {
+  register.returns.filter(day => day.grams > 0 and day.date <= month.last_day())
+}
+
+fn Search.by_standard(registers: [Register], standard: Standard) -> Search {
+  proved require registers.all_distinct(register => (register.shop, register.grain))
+  claim result.registers == registers, identical(result.standard, standard)
+
   prove every each in registers { is_in_order(each.returns) } by {
     register.returns_are_in_order(each)
   }
 
-  figures = registers.map(register => {
-    register.returns.filter(day => day.grams > 0 and day.date <= month.last_day())
-  })
-
+  figures = registers.map(register => figures_of(register, standard.month))
   var triples = Map<(Grams, Grams, Grams), List<Place>>()
   var by_day_of_month = Map<(time.Day, Grams), List<Place>>()
   for register, days in figures {
@@ -96,12 +122,44 @@ pub fn Search.new(registers: [Register], month: YearMonth, thresholds: Threshold
     }
   }
 
-  // Each of the month's figures is tried against every other, so a large district sees more
-  // coincidences than a small one.
-  in_month = figures.sum(days => days.count(day => day.date >= month.first_day()))
-  tries = F64(in_month) * F64(figures.sum(days => days.size))
-  standard = Standard { month, thresholds, least_odds: tries * reviews_per_coincidence }
-  Search { registers, standard, figures, triples, by_day_of_month }
+  var search = Search { registers, standard, figures, triples, by_day_of_month }
+  search.leads = search.find_leads()
+  search
+}
+
+// Each register's own convincing runs, and then its side of the matches that name another shop.
+fn Search.find_leads(self) -> List<List<Proposal>> {
+  claim every subject, proposals in result {
+    every proposal in proposals { is_real(@registers, subject, proposal) }
+  }
+
+  var leads = List<List<Proposal>>(), shared = List.filled(@registers.size, Proposals {})
+  for subject in 0..@registers.size {
+    proposals = @propose(subject)
+    leads.push(
+      @strongest_first(subject, proposals.by_rows.values())
+        + @strongest_first(subject, proposals.from_itself)
+    )
+
+    for proposal in proposals.same_month {
+      if @other_side(subject, proposal) is some(theirs) { shared[proposal.source].keep(theirs) }
+    }
+  }
+
+  for subject, proposals in shared {
+    leads[subject].append(@strongest_first(subject, proposals.by_rows.values()))
+  }
+
+  leads
+}
+
+// The part of a match that's within the month, as the source has it, if that names the subject.
+fn Search.other_side(self, subject: Size, proposal: Proposal) -> Proposal? {
+  run = proposal.run.filter(pair => pair.source.date.year_month() == @standard.month)
+  if @confirm(subject, Proposal { ..proposal, run }) is none { return none }
+
+  reversed = run.map(pair => Pair { own: pair.source, source: pair.own })
+  Proposal { source: subject, run: reversed, names_source: true }
 }
 
 fn triple(days: [Entry], at: Size) -> (Grams, Grams, Grams) {
@@ -138,18 +196,9 @@ pub fn Search.copies_in(self, subject: Size) -> List<Copied> {
 
   claim every copied in result { has_enough_figures(@registers[subject], copied, @standard) }
 
-  // A shop that issues the same every day matches thousands of places, and none could count.
-  if not @would_convince(subject, @recent(subject)) { return [] }
-
-  var proposals = Proposals {}
-  @propose_in_order(subject, edit proposals)
-  @propose_by_date(subject, edit proposals)
-  convincing = @strongest_first(subject, proposals.by_rows.values())
-    + @strongest_first(subject, proposals.from_itself)
-
   // The strongest run keeps its days. A weaker one has to convince without them.
   var copies = List<Copied>()
-  for proposal in convincing {
+  for proposal in @leads[subject] {
     invariant every copied in copies {
       any source in @registers {
         source.shop == copied.source_shop
@@ -180,7 +229,14 @@ fn Search.strongest_first(self, subject: Size, proposals: [Proposal]) -> List<Pr
 }
 
 fn Search.confirm(self, subject: Size, proposal: Proposal) -> (Proposal, Verdict)? {
-  (proposal, try copy_rule.judge(@registers[subject], @recent(subject), proposal.run, @standard))
+  // Either shop may have copied, so odds that name the source do for this one too.
+  standard = if proposal.names_source {
+    Standard { ..@standard, least_odds: 0.0 }
+  } else {
+    @standard
+  }
+
+  (proposal, try copy_rule.judge(@registers[subject], @recent(subject), proposal.run, standard))
 }
 
 // The figures of this month and the one before, so that a run can cross from one to the other.
@@ -189,6 +245,21 @@ fn Search.recent(self, subject: Size) -> [Entry] {
 
   days = @figures[subject]
   days[days.partition_point(day => day.date.year_month().months_until(@standard.month) > 1)..]
+}
+
+fn Search.propose(self, subject: Size) -> Proposals {
+  proved require subject < @registers.size
+  claim are_real(@registers, subject, result)
+
+  var proposals = Proposals {}
+
+  // A shop that issues the same every day matches thousands of places, and none could count.
+  if @would_convince(subject, @recent(subject)) {
+    @propose_in_order(subject, edit proposals)
+    @propose_by_date(subject, edit proposals)
+  }
+
+  proposals
 }
 
 // Proposes each stretch of the shop's figures that appears elsewhere in the same order.
@@ -351,14 +422,29 @@ type Proposals {
   // All those whose source is the shop itself. A recent source of its own gives higher odds, so one
   // of these may convince where the earliest source doesn't.
   from_itself: List<Proposal> = [],
+  // All those that end in the same month at another shop, which they may name too.
+  same_month: List<Proposal> = [],
 }
 
 fn Proposals.add(edit self, subject: Size, take proposal: Proposal) {
   claim every rows, kept in @by_rows { kept == old proposal or (old @by_rows).get(rows) == kept }
   claim every kept in @from_itself { kept == old proposal or (old @from_itself).has(kept) }
+  claim every kept in @same_month { kept == old proposal or (old @same_month).has(kept) }
+
+  last = proposal.run.last() else return
+  if proposal.source == subject {
+    @from_itself.push(proposal)
+  } else if last.source.date.year_month() == last.own.date.year_month() {
+    @same_month.push(proposal)
+  }
+
+  @keep(proposal)
+}
+
+fn Proposals.keep(edit self, take proposal: Proposal) {
+  claim every rows, kept in @by_rows { kept == old proposal or (old @by_rows).get(rows) == kept }
 
   first = proposal.run.first() else return
-  if proposal.source == subject { @from_itself.push(proposal) }
   rows = proposal.run.map(pair => pair.own.row)
   if @by_rows.get(rows) is some(kept) and kept.run[0].source.date <= first.source.date { return }
   @by_rows[rows] = proposal

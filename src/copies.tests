@@ -44,6 +44,15 @@ test "two shops that match within a month are both named" {
     == ["A 2026-03-02 < B 2026-03-10 x10", "B 2026-03-10 < A 2026-03-02 x10"]
 }
 
+test "a shop's match with another is named though an earlier source is cited for it" {
+  older = joined(
+    rice_shop("A", "2026-01-01", varied),
+    rice_shop("A", "2026-03-01", varied + page(0)[..20]),
+  )
+  expect found([older, rice_shop("B", "2026-03-20", varied[..5])])
+    == ["A 2026-03-01 < A 2026-01-01 x10", "B 2026-03-20 < A 2026-03-01 x5"]
+}
+
 test "a run is followed across empty days, and from the month before" {
   copied = rice_shop("B", "2026-02-23", varied[..4] + [0, 0, 0] + varied[4..])
   expect found([rice_shop("A", "2026-01-10", varied), copied])
@@ -146,6 +155,10 @@ test "small honest shops match by chance, and aren't named, but a copied month s
   expect found(shops) == ["X 2026-03-01 < S7 2026-01-01 x31"]
 }
 
+fn in_march(min_run: Int, least_odds: F64) -> Standard {
+  Standard { month: march, thresholds: Thresholds { min_run }, least_odds }
+}
+
 type Figure = Int where 0 <= it <= 4
 
 // Few values and low odds, so that runs overlap and repeat in every way.
@@ -154,8 +167,7 @@ test "every cited pair is real, and is cited once" (first: List<Figure>, second:
     rice_shop("A", "2026-02-25", first + second),
     rice_shop("B", "2026-02-27", second + first),
   ]
-  var search = Search.new(registers, march, Thresholds { min_run: 3 })
-  search.standard.least_odds = 1.0
+  search = Search.by_standard(registers, in_march(3, 1.0))
   for subject, register in registers {
     var cited = Set<Size>()
     for Copied { source_shop, run, .. } in search.copies_in(subject) {
@@ -266,17 +278,16 @@ fn figures_since(register: Register, first_month: Int) -> List<Entry> {
 fn shared_runs(register: Register, other: Register, standard: Standard) -> List<List<Pair>> {
   if other.shop == register.shop or other.grain != register.grain { return [] }
 
-  in_march = Register { ..register, returns: figures_since(register, 3) }
-  every_run(figures_since(other, 3), in_march, false)
+  source = Register { ..register, returns: figures_since(register, 3) }
+  every_run(figures_since(other, 3), source, false)
     .filter(run => copy_rule.judge(other, figures_since(other, 2), run, standard) is not none)
     .map(run => run.map(pair => Pair { own: pair.source, source: pair.own }))
 }
 
 test "a match within the month names both shops, unless too few figures count" (seed: Int) {
   registers = tangled(seed)
-  var search = Search.new(registers, march, Thresholds { min_run: each(3, 4, 5) })
-  search.standard.least_odds = each(1.0, 100.0, 500.0, 20_000.0)
-  standard = search.standard
+  standard = in_march(each(3, 4, 5), each(1.0, 100.0, 500.0, 20_000.0))
+  search = Search.by_standard(registers, standard)
   for subject, register in registers {
     copies = search.copies_in(subject)
     cited = copies.flat_map(copied => copied.run.map(pair => pair.own))
@@ -299,8 +310,7 @@ test "a match within the month names both shops, unless too few figures count" (
 
 test "no convincing run is left out, by a search that tries everything" (seed: Int) {
   registers = tangled(seed)
-  var search = Search.new(registers, march, Thresholds { min_run: each(3, 4, 5) })
-  search.standard.least_odds = each(1.0, 500.0, 20_000.0)
+  search = Search.by_standard(registers, in_march(each(3, 4, 5), each(1.0, 500.0, 20_000.0)))
   for subject, register in registers {
     recent = register.returns.filter(day => day.grams > 0 and day.date.month is 2 | 3)
     all_matched = recent.map(day => Pair { own: day, source: day })
