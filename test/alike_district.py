@@ -2,7 +2,7 @@
 """Runs the built program on honest districts whose shops often report the same figures.
 
 Such figures match all over the district. Nobody may be named for them, and they mustn't take much
-longer to check than varied ones. Time is the processor's, so a busy machine doesn't add to it.
+longer to check than varied ones, whatever --min-run is. Time is the processor's, so a busy machine doesn't add to it.
 """
 import datetime
 import os
@@ -32,13 +32,18 @@ def write(name, header, rows):
         file.writelines(row + "\n" for row in rows)
 
 
+def seconds_with(min_run):
+    before = os.times().children_user
+    command = [os.environ["PROGRAM"], ".", "--month", "2026-12", "--min-run", str(min_run)]
+    run = subprocess.run(command, capture_output=True, text=True)
+    assert run.returncode == 0, run.stdout[:500] + run.stderr
+    return os.times().children_user - before
+
+
 def seconds_for(daily_kg):
     returns = (f"S{number},rice,{day},{daily_kg()}" for day in OPEN for number in range(SHOPS))
     write("returns.csv", "shop,grain,date,kg", returns)
-    before = os.times().children_user
-    run = subprocess.run([os.environ["PROGRAM"], ".", "--month", "2026-12"], capture_output=True, text=True)
-    assert run.returncode == 0, run.stdout[:500] + run.stderr
-    return os.times().children_user - before
+    return max(seconds_with(min_run) for min_run in (3, 4, 5))
 
 
 write("shops.csv", "shop,open_days", (f"S{number},Mon-Sat" for number in range(SHOPS)))
@@ -53,6 +58,9 @@ times_slower = {name: round(seconds_for(daily_kg) / usual, 1) for name, daily_kg
     "a quota that isn't round": usually(420),
     "two quotas": usually(420, 455),
     "few households": lambda: 35 * random.randint(1, 7),
+    "up to five households": lambda: 35 * random.randint(1, 5),
+    "up to three households": lambda: 35 * random.randint(1, 3),
+    "about three households": lambda: 35 * sum(random.random() < 0.25 for _ in range(12)),
 }.items()}
 print(f"{usual:.2f} s for varied figures, and times that: {times_slower}")
 assert max(times_slower.values()) <= MOST_TIMES_SLOWER
