@@ -9,10 +9,12 @@ import ./thresholds { Thresholds }
 // A run has to be so unlikely that chance would give a district one in this many reviews.
 const reviews_per_coincidence = 100.0
 const days_in_february = 28
+const most_recent_days = 62.0  // In a month and the one before.
 
 pub data Copied { source_shop: Text, run: List<Pair>, verdict: Verdict }
 
 type Place { register: Size, at: Size }
+type Page { register: Size, month: YearMonth }
 
 type Proposal {
   source: Size,
@@ -26,15 +28,15 @@ pub type Search {
   // For each register, the returns that issue something, up to the end of the month. Leaving out
   // the empty days lets a run be followed across different closing days.
   figures: List<List<Entry>>,
-  triples: Map<(Grams, Grams, Grams), List<Place>>,  // Where each three figures in a row begin.
-  by_day_of_month: Map<(time.Day, Grams), List<Place>>,
+  window: Size,  // No run with fewer figures than this could convince.
+  // Where each window of figures begins, of those that some register has had recently.
+  windows: Map<List<Grams>, List<Place>>,
+  pages: List<Page>,
+  by_day_of_month: Map<(time.Day, Grams), List<Size>>,  // The pages that have a figure on a date.
   leads: List<List<Proposal>> = [],  // For each register, the runs that convince, best first.
 }
   claim every subject, proposals in @leads {
     every proposal in proposals { is_real(@registers, subject, proposal) }
-  }
-  claim every key, places in @by_day_of_month {
-    every place in places { is_day_of_month(@figures, place, key.0) }
   }
   claim @registers.all_distinct(register => (register.shop, register.grain))
   claim @figures.size == @registers.size and every at, days in @figures {
@@ -59,12 +61,6 @@ pub spec fn has_enough_figures(own: Register, copied: Copied, standard: Standard
     and every pair in counted {
       copied.run.has(pair) and is_fair_evidence(own, pair.own, standard.thresholds.round_batch)
     }
-}
-
-spec fn is_day_of_month(figures: [List<Entry>], place: Place, day: Int) -> Bool {
-  place.register < figures.size
-    and place.at < figures[place.register].size
-    and figures[place.register][place.at].date.day == day
 }
 
 spec fn is_real(registers: [Register], subject: Int, proposal: Proposal) -> Bool {
@@ -110,19 +106,10 @@ fn Search.by_standard(registers: [Register], standard: Standard) -> Search {
   }
 
   figures = registers.map(register => figures_of(register, standard.month))
-  var triples = Map<(Grams, Grams, Grams), List<Place>>()
-  var by_day_of_month = Map<(time.Day, Grams), List<Place>>()
-  for register, days in figures {
-    for at, day in days {
-      by_day_of_month.get_or_insert((day.date.day, day.grams), []).push(Place { register, at })
-    }
-
-    for at in 0..days.size - 2 {
-      triples.get_or_insert(triple(days, at), []).push(Place { register, at })
-    }
-  }
-
-  var search = Search { registers, standard, figures, triples, by_day_of_month }
+  window = shortest_run(standard)
+  windows = index_windows(figures, window, standard.month)
+  (pages, by_day_of_month) = index_pages(figures)
+  var search = Search { registers, standard, figures, window, windows, pages, by_day_of_month }
   search.leads = search.find_leads()
   search
 }
@@ -162,8 +149,51 @@ fn Search.other_side(self, subject: Size, proposal: Proposal) -> Proposal? {
   Proposal { source: subject, run: reversed, names_source: true }
 }
 
-fn triple(days: [Entry], at: Size) -> (Grams, Grams, Grams) {
-  (days[at].grams, days[at + 1].grams, days[at + 2].grams)
+// A figure adds the most to a run's odds if it's unlike all the shop's other recent ones.
+fn shortest_run(standard: Standard) -> Size {
+  var size: Size = 1, odds = most_recent_days
+  while odds < standard.least_odds {
+    size += 1
+    odds *= most_recent_days
+  }
+
+  size
+}
+
+fn index_windows(
+  figures: [List<Entry>],
+  window: Size,
+  month: YearMonth,
+) -> Map<List<Grams>, List<Place>> {
+  var windows = Map<List<Grams>, List<Place>>()
+  for days in figures {
+    recent = recent_of(days, month).map(day => day.grams)
+    for at in 0..=recent.size - window { _ = windows.get_or_insert(recent[at..at + window], []) }
+  }
+
+  for register, days in figures {
+    grams = days.map(day => day.grams)
+    for at in 0..=grams.size - window {
+      if edit windows.get(grams[at..at + window]) is some(places) {
+        places.push(Place { register, at })
+      }
+    }
+  }
+
+  windows
+}
+
+fn index_pages(figures: [List<Entry>]) -> (List<Page>, Map<(time.Day, Grams), List<Size>>) {
+  var pages = List<Page>(), by_day_of_month = Map<(time.Day, Grams), List<Size>>()
+  for register, days in figures {
+    for day in days {
+      page = Page { register, month: day.date.year_month() }
+      if pages.last() != page { pages.push(page) }
+      by_day_of_month.get_or_insert((day.date.day, day.grams), []).push(pages.size - 1)
+    }
+  }
+
+  (pages, by_day_of_month)
 }
 
 // Whether the month has enough to go on: the shop would be named if it had copied the whole page.
@@ -243,8 +273,17 @@ fn Search.confirm(self, subject: Size, proposal: Proposal) -> (Proposal, Verdict
 fn Search.recent(self, subject: Size) -> [Entry] {
   claim every day in result { @figures[subject].has(day) }
 
-  days = @figures[subject]
-  days[days.partition_point(day => day.date.year_month().months_until(@standard.month) > 1)..]
+  recent_of(@figures[subject], @standard.month)
+}
+
+fn recent_of(days: [Entry], month: YearMonth) -> [Entry] {
+  days[days.partition_point(day => day.date.year_month().months_until(month) > 1)..]
+}
+
+// The most that each of these days could multiply the odds of a run by.
+fn Search.best_weights(self, subject: Size, days: [Entry]) -> List<F64> {
+  fair = copy_rule.fair_figures(@registers[subject], @recent(subject), @standard.thresholds)
+  days.map(day => copy_rule.best_weight(fair, day))
 }
 
 fn Search.propose(self, subject: Size) -> Proposals {
@@ -268,10 +307,13 @@ fn Search.propose_in_order(self, subject: Size, edit proposals: Proposals) {
   claim are_real(@registers, subject, proposals)
 
   own = @recent(subject)
-  for start in 0..own.size - 2 {
+  grams = own.map(day => day.grams)
+  weights = @best_weights(subject, own)
+  for start in 0..own.size {
     invariant are_real(@registers, subject, proposals)
 
-    for place in @places_to_try(own[start..]) {
+    size = @size_to_convince(grams[start..], weights[start..]) else break
+    for place in @places_of(grams[start..start + size]) {
       if @registers[place.register].grain != @registers[subject].grain { continue }
       source = @figures[place.register]
       is_continuation =
@@ -296,28 +338,39 @@ fn Search.propose_in_order(self, subject: Size, edit proposals: Proposals) {
   }
 }
 
-// Where a run might begin that matches the start of `days`. To convince, it has to go on until it
-// has `min_run` different figures. So it's looked up by the rarest triple up to there, since a
-// common one, such as three days of a quota, is found all over the district.
-fn Search.places_to_try(self, days: [Entry]) -> List<Place> {
-  var seen = Set<Grams>()
-  last = days.find_where(day => {
-    _ = seen.add(day.grams)
-    seen.size == @standard.thresholds.min_run
-  }) else return []
+// How far a run that begins with these figures has to go on before it could convince.
+fn Search.size_to_convince(self, grams: [Grams], weights: [F64]) -> Size? {
+  var seen = Set<Grams>(), odds = 1.0
+  for at, figure in grams {
+    _ = seen.add(figure)
+    odds *= weights[at]
+    if seen.size >= @standard.thresholds.min_run and odds >= @standard.least_odds { return at + 1 }
+  }
 
-  offset = List.filled_by(last - 1, at => @places_of(days, at).size).find_min_by(size => size)
-    else panic("min_run is at least 3")
-  @places_of(days, offset).filter_map(place => {
+  none
+}
+
+// Where all of these recent figures are found in a row. They're looked up by their rarest window,
+// since a common one, such as a week of a quota, is found all over the district.
+fn Search.places_of(self, grams: [Grams]) -> List<Place> {
+  offset = List
+      .filled_by(grams.size - @window + 1, at => @places_of_window(grams, at).size)
+      .find_min_by(size => size)
+    else panic("a run that could convince fills a window")
+  @places_of_window(grams, offset).filter_map(place => {
     at = try Size.of(place.at - offset)
-    other = try @figures[place.register].get(at + last)
-    if other.grams == days[last].grams { Place { ..place, at } } else { none }
+    source = @figures[place.register]
+    if source.size - at < grams.size { return none }
+    for index, figure in grams {
+      if source[at + index].grams != figure { return none }
+    }
+
+    Place { ..place, at }
   })
 }
 
-// Where the three figures that begin at `at` are found.
-fn Search.places_of(self, days: [Entry], at: Size) -> [Place] {
-  @triples.get(triple(days, at)) else panic("every triple is indexed")
+fn Search.places_of_window(self, grams: [Grams], at: Size) -> [Place] {
+  @windows.get(grams[at..at + @window]) else panic("every recent window is indexed")
 }
 
 // Proposes each stretch of the month that repeats another month's page date by date. That isn't in
@@ -327,7 +380,7 @@ fn Search.propose_by_date(self, subject: Size, edit proposals: Proposals) {
   claim are_real(@registers, subject, proposals)
 
   own = @page(subject, @standard.month)
-  for (source, month) in @pages_to_try(subject, own) {
+  for Page { register: source, month } in @pages_to_try(subject, own) {
     invariant are_real(@registers, subject, proposals)
 
     page = @page(source, month)
@@ -343,53 +396,31 @@ fn Search.propose_by_date(self, subject: Size, edit proposals: Proposals) {
   }
 }
 
-// The pages that may share `min_run` different figures that count with `own`, on the same dates.
-// Its commonest figure would match most pages if it's a quota, so that one is taken as shared.
-fn Search.pages_to_try(self, subject: Size, own: [Entry]) -> List<(Size, YearMonth)> {
+// The possible sources that share enough with `own`, on the same dates, that a run could convince.
+fn Search.pages_to_try(self, subject: Size, own: [Entry]) -> List<Page> {
   proved require subject < @registers.size
-  claim every page in result { @could_be_source(subject, page.0, page.1) }
+  claim every page in result { @could_be_source(subject, page.register, page.month) }
 
-  fair = copy_rule.fair_figures(@registers[subject], own, @standard.thresholds)
-  by_figure = fair.group_by(day => day.grams).values().sorted_by(days => days.size)
-  var shared = Map<(Size, YearMonth), Int>()
-  for days in by_figure.first_items(max(by_figure.size - 1, 0)) {
-    invariant every page, _ in shared { @could_be_source(subject, page.0, page.1) }
-
-    for page in @pages_with(subject, days) { shared.increment(page) }
+  var odds = List.filled(@pages.size, 1.0)
+  for at, weight in @best_weights(subject, own) {
+    if weight == 1.0 { continue }
+    pages =
+      @by_day_of_month.get((own[at].date.day, own[at].grams)) else panic("every figure is indexed")
+    for page in pages { odds[page] *= weight }
   }
 
-  shared.filter_map((page, count) => if count + 1 >= @standard.thresholds.min_run {
-    page
-  } else {
-    none
-  })
-}
-
-// The possible sources of the month that have any of these figures on the same date, each once.
-fn Search.pages_with(self, subject: Size, days: [Entry]) -> List<(Size, YearMonth)> {
-  proved require subject < @registers.size
-  claim every page in result { @could_be_source(subject, page.0, page.1) }
-
-  first_day = @standard.month.first_day()
-  var pages = Set<(Size, YearMonth)>()
-  for day in days {
-    invariant every page in pages { @could_be_source(subject, page.0, page.1) }
-
-    places = @by_day_of_month.get((day.date.day, day.grams)) else panic("every figure is indexed")
-    for place in places {
-      other = @figures[place.register][place.at]
-      if @registers[place.register].grain == @registers[subject].grain
-          and could_be_copied(first_day, other.date, is_same_shop: place.register == subject) {
-        _ = pages.add((place.register, other.date.year_month()))
-      }
+  var found = List<Page>()
+  for at, page in @pages {
+    if odds[at] >= @standard.least_odds and @could_be_source(subject, page.register, page.month) {
+      found.push(page)
     }
   }
 
-  pages.keys()
+  found
 }
 
 // Whether the month under review could have been copied from this page.
-spec fn Search.could_be_source(self, subject: Int, source: Int, month: YearMonth) -> Bool {
+fn Search.could_be_source(self, subject: Int, source: Int, month: YearMonth) -> Bool {
   0 <= subject < @registers.size
     and 0 <= source < @registers.size
     and @registers[source].grain == @registers[subject].grain

@@ -159,6 +159,16 @@ fn in_march(min_run: Int, least_odds: F64) -> Standard {
   Standard { month: march, thresholds: Thresholds { min_run }, least_odds }
 }
 
+test "the shortest run that could convince is found, in the two longest months" {
+  registers = [
+    rice_shop("A", "2026-07-01", List.filled_by(62, at => 401 + at)),
+    rice_shop("B", "2026-01-10", [458, 459, 460, 461, 462]),
+  ]
+  august = YearMonth { year: 2026, month: 8 }
+  standard = Standard { month: august, thresholds: Thresholds {}, least_odds: 62.0.powi(5) }
+  expect Search.by_standard(registers, standard).copies_in(0).size == 1
+}
+
 type Figure = Int where 0 <= it <= 4
 
 // Few values and low odds, so that runs overlap and repeat in every way.
@@ -182,16 +192,16 @@ test "every cited pair is real, and is cited once" (first: List<Figure>, second:
   }
 }
 
-type Page = List<u8> where it.size <= 28
+type Drawn = List<u8> where it.size <= 28
 
 // Figures from a few values, some of them round or 0, so that many pages have too little to go on.
-fn drawn_shop(name: Str, first_day: Str, drawn: Page, values: Int) -> Register {
+fn drawn_shop(name: Str, first_day: Str, drawn: Drawn, values: Int) -> Register {
   rice_shop(name, first_day, drawn.map(value => 35 * (Int(value) % values)))
 }
 
 test "a month that's copied whole is named, or is listed as not checked" (
-  last_month: Page,
-  this_month: Page,
+  last_month: Drawn,
+  this_month: Drawn,
 ) {
   values = each(6, 9, 256)
   source = drawn_shop(each("A", "B"), "2026-01-01", this_month, values)
@@ -310,7 +320,8 @@ test "a match within the month names both shops, unless too few figures count" (
 
 test "no convincing run is left out, by a search that tries everything" (seed: Int) {
   registers = tangled(seed)
-  search = Search.by_standard(registers, in_march(each(3, 4, 5), each(1.0, 500.0, 20_000.0)))
+  search =
+    Search.by_standard(registers, in_march(each(3, 4, 5), each(1.0, 500.0, 20_000.0, 300_000.0)))
   for subject, register in registers {
     recent = register.returns.filter(day => day.grams > 0 and day.date.month is 2 | 3)
     all_matched = recent.map(day => Pair { own: day, source: day })

@@ -84,6 +84,15 @@ fn odds_of(counted: [Pair], fair: [Entry]) -> F64 {
   odds
 }
 
+// The most that a day multiplies `odds_of` by, which is when its source is one of its repeats. The
+// search passes over what couldn't convince even so.
+pub fn best_weight(fair: [Entry], day: Entry) -> F64 {
+  if not fair.has(day) { return 1.0 }
+
+  others = fair.count(other => other.grams == day.grams and other != day)
+  F64(fair.size) / F64(max(others, 1))
+}
+
 // Whatever they match, closed days and round figures never make a run.
 pub proof fn exempt_days_are_never_a_copy(
   register: Register,
