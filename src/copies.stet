@@ -35,9 +35,7 @@ pub type Search {
   by_day_of_month: Map<(time.Day, Grams), List<Size>>,  // The pages that have a figure on a date.
   leads: List<List<Proposal>> = [],  // For each register, the runs that convince, best first.
 }
-  claim every subject, proposals in @leads {
-    every proposal in proposals { is_real(@registers, subject, proposal) }
-  }
+  claim are_real_leads(@registers, @leads)
   claim @registers.all_distinct(register => (register.shop, register.grain))
   claim @figures.size == @registers.size and every at, days in @figures {
     is_in_order(days) and every day in days { @registers[at].returns.has(day) and day.grams > 0 }
@@ -73,8 +71,16 @@ spec fn is_real(registers: [Register], subject: Int, proposal: Proposal) -> Bool
 
 spec fn are_real(registers: [Register], subject: Int, proposals: Proposals) -> Bool {
   proposals.from_itself.all(proposal => is_real(registers, subject, proposal))
-    and proposals.same_month.all(proposal => is_real(registers, subject, proposal))
+    and proposals.same_month.all(
+      proposal => is_real(registers, subject, proposal) and proposal.source != subject
+    )
     and every _, proposal in proposals.by_rows { is_real(registers, subject, proposal) }
+}
+
+spec fn are_real_leads(registers: [Register], leads: [List<Proposal>]) -> Bool {
+  every subject, proposals in leads {
+    every proposal in proposals { is_real(registers, subject, proposal) }
+  }
 }
 
 pub fn Search.new(registers: [Register], month: YearMonth, thresholds: Thresholds) -> Search {
@@ -116,12 +122,13 @@ fn Search.by_standard(registers: [Register], standard: Standard) -> Search {
 
 // Each register's own convincing runs, and then its side of the matches that name another shop.
 fn Search.find_leads(self) -> List<List<Proposal>> {
-  claim every subject, proposals in result {
-    every proposal in proposals { is_real(@registers, subject, proposal) }
-  }
+  claim are_real_leads(@registers, result)
 
   var leads = List<List<Proposal>>(), shared = List.filled(@registers.size, Proposals {})
   for subject in 0..@registers.size {
+    invariant leads.size == subject, are_real_leads(@registers, leads)
+    invariant every at, kept in shared { are_real(@registers, at, kept) }
+
     proposals = @propose(subject)
     leads.push(
       @strongest_first(subject, proposals.by_rows.values())
@@ -129,11 +136,15 @@ fn Search.find_leads(self) -> List<List<Proposal>> {
     )
 
     for proposal in proposals.same_month {
+      invariant every at, kept in shared { are_real(@registers, at, kept) }
+
       if @other_side(subject, proposal) is some(theirs) { shared[proposal.source].keep(theirs) }
     }
   }
 
   for subject, proposals in shared {
+    invariant are_real_leads(@registers, leads)
+
     leads[subject].append(@strongest_first(subject, proposals.by_rows.values()))
   }
 
@@ -142,7 +153,14 @@ fn Search.find_leads(self) -> List<List<Proposal>> {
 
 // The part of a match that's within the month, as the source has it, if that names the subject.
 fn Search.other_side(self, subject: Size, proposal: Proposal) -> Proposal? {
-  run = proposal.run.filter(pair => pair.source.date.year_month() == @standard.month)
+  proved require is_real(@registers, subject, proposal), proposal.source != subject
+  claim if result is some(theirs) { is_real(@registers, proposal.source, theirs) }
+
+  run = proposal.run.filter(pair => {
+    pair.own.date.year_month() == @standard.month
+      and pair.source.date.year_month() == @standard.month
+  })
+
   if @confirm(subject, Proposal { ..proposal, run }) is none { return none }
 
   reversed = run.map(pair => Pair { own: pair.source, source: pair.own })
@@ -403,7 +421,7 @@ fn Search.pages_to_try(self, subject: Size, own: [Entry]) -> List<Page> {
 
   var odds = List.filled(@pages.size, 1.0)
   for at, weight in @best_weights(subject, own) {
-    if weight == 1.0 { continue }
+    if weight == 1.0 { continue }  // It can't add to any odds, and a round quota is on most pages.
     pages =
       @by_day_of_month.get((own[at].date.day, own[at].grams)) else panic("every figure is indexed")
     for page in pages { odds[page] *= weight }
@@ -460,7 +478,9 @@ type Proposals {
 fn Proposals.add(edit self, subject: Size, take proposal: Proposal) {
   claim every rows, kept in @by_rows { kept == old proposal or (old @by_rows).get(rows) == kept }
   claim every kept in @from_itself { kept == old proposal or (old @from_itself).has(kept) }
-  claim every kept in @same_month { kept == old proposal or (old @same_month).has(kept) }
+  claim every kept in @same_month {
+    (kept == old proposal and kept.source != subject) or (old @same_month).has(kept)
+  }
 
   last = proposal.run.last() else return
   if proposal.source == subject {
