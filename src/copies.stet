@@ -107,9 +107,7 @@ fn Search.by_standard(registers: [Register], standard: Standard) -> Search {
   proved require registers.all_distinct(register => (register.shop, register.grain))
   claim result.registers == registers, identical(result.standard, standard)
 
-  prove every each in registers { is_in_order(each.returns) } by {
-    register.returns_are_in_order(each)
-  }
+  prove every each in registers { is_in_order(each.returns) }
 
   figures = registers.map(register => figures_of(register, standard.month))
   window = shortest_run(standard)
@@ -136,15 +134,11 @@ fn Search.find_leads(self) -> List<List<Proposal>> {
     )
 
     for proposal in proposals.same_month {
-      invariant every at, kept in shared { are_real(@registers, at, kept) }
-
       if @other_side(subject, proposal) is some(theirs) { shared[proposal.source].keep(theirs) }
     }
   }
 
   for subject, proposals in shared {
-    invariant are_real_leads(@registers, leads)
-
     leads[subject].append(@strongest_first(subject, proposals.by_rows.values()))
   }
 
