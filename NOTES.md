@@ -2,11 +2,11 @@
 
 ## Open questions about the spec
 
-1. **Should a match that begins in the month before name both shops?** The ticket speaks of a match "within
-   the month reviewed", so only the days that both shops have in that month are weighed for it. If a
-   match needs the earlier days to convince, each shop still goes by its own odds, and just one may be
-   named. That's right if one shop's March repeats the other's February, but less so if both shops'
-   February matches too.
+1. **When does a match that begins in the month before name both shops?** The ticket speaks only of a match
+   "within the month reviewed". But a copy of March's first days often matches on February's last by
+   chance, and that day can tip just one shop. So days that both shops have in February are weighed too,
+   though the other shop still needs `--min-run` different figures that count in March. Days on which one
+   shop's March repeats the other's February aren't weighed, since those show who copied.
 
 ## Rules that must always hold
 

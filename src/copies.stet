@@ -145,19 +145,18 @@ fn Search.find_leads(self) -> List<List<Proposal>> {
   leads
 }
 
-// The part of a match that's within the month, as the source has it, if that names the subject.
+// If a match names the subject, the part of it that's within the month, as the source has it.
 fn Search.other_side(self, subject: Size, proposal: Proposal) -> Proposal? {
   proved require is_real(@registers, subject, proposal), proposal.source != subject
   claim if result is some(theirs) { is_real(@registers, proposal.source, theirs) }
 
-  run = proposal.run.filter(pair => {
-    pair.own.date.year_month() == @standard.month
-      and pair.source.date.year_month() == @standard.month
-  })
-
+  // Where a figure repeats an earlier month's, the dates show who copied, so that isn't weighed.
+  run = proposal.run.filter(pair => pair.own.date.year_month() == pair.source.date.year_month())
   if @confirm(subject, Proposal { ..proposal, run }) is none { return none }
 
-  reversed = run.map(pair => Pair { own: pair.source, source: pair.own })
+  reversed = run
+    .filter(pair => pair.own.date.year_month() == @standard.month)
+    .map(pair => Pair { own: pair.source, source: pair.own })
   Proposal { source: subject, run: reversed, names_source: true }
 }
 

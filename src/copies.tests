@@ -53,6 +53,21 @@ test "a shop's match with another is named though an earlier source is cited for
     == ["A 2026-03-01 < A 2026-01-01 x10", "B 2026-03-20 < A 2026-03-01 x5"]
 }
 
+test "both shops are named if their match needs a day of February to convince" {
+  // A's other figures make its odds the higher.
+  older = rice_shop("A", "2026-02-28", varied[..6] + [1, 2])
+  third = rice_shop("C", "2026-03-01", page(0)[..12])
+  expect found([older, rice_shop("B", "2026-02-28", varied[..6]), third])
+    == ["A 2026-02-28 < B 2026-02-28 x6", "B 2026-03-01 < A 2026-03-01 x5"]
+}
+
+test "a shop isn't named for a match that convinces only because its February was copied" {
+  copier = rice_shop("A", "2026-03-01", varied[..6] + [1, 2])
+  third = rice_shop("C", "2026-03-01", page(0)[..12])
+  expect found([copier, rice_shop("B", "2026-02-28", varied[..6]), third])
+    == ["A 2026-03-01 < B 2026-02-28 x6"]
+}
+
 test "a run is followed across empty days, and from the month before" {
   copied = rice_shop("B", "2026-02-23", varied[..4] + [0, 0, 0] + varied[4..])
   expect found([rice_shop("A", "2026-01-10", varied), copied])
@@ -284,13 +299,14 @@ fn figures_since(register: Register, first_month: Int) -> List<Entry> {
   register.returns.filter(day => day.grams > 0 and first_month <= day.date.month <= 3)
 }
 
-// The shop's side of each match within March that's enough to name the other shop.
+// The shop's side, in March, of each match that names the other shop without showing who copied.
 fn shared_runs(register: Register, other: Register, standard: Standard) -> List<List<Pair>> {
   if other.shop == register.shop or other.grain != register.grain { return [] }
 
-  source = Register { ..register, returns: figures_since(register, 3) }
-  every_run(figures_since(other, 3), source, false)
+  every_run(figures_since(other, 2), register, false)
+    .map(run => run.filter(pair => pair.own.date.month == pair.source.date.month))
     .filter(run => copy_rule.judge(other, figures_since(other, 2), run, standard) is not none)
+    .map(run => run.filter(pair => pair.own.date.month == 3))
     .map(run => run.map(pair => Pair { own: pair.source, source: pair.own }))
 }
 
