@@ -59,15 +59,15 @@ too. Dates are written as 2026-03-31, and weights in kilograms with up to three 
 - **Copied run.** Figures match the shop's own earlier ones or another shop's, in the same order or
   date by date. It takes 5 different figures (`--min-run`), and more if the shop has few possible
   totals or the district is large, where short runs match by chance. A stretch of days with the same
-  figure, as at a daily limit, weighs as just one day in that. A shop's grain is listed under "Copying
-  may be missed" if its month has too few different figures to tell, or else if it has no return above 0
-  from an earlier month. That changes no rank or exit code.
-  If two shops' match within the month is enough to name either, both are named, each with its own rows,
-  since either may hold the originals. But a shop isn't named if under `--min-run` different figures of
-  that match count for it.
+  figure, as at a daily limit, weighs as just one day in that. If two shops' match within the month is
+  enough to name either, both are named, each with its own rows, since either may hold the originals.
+  But a shop isn't named if under `--min-run` different figures of that match count for it.
 - **Uniform figures.** The middle 80% of a shop's days, as a share of its median, spans less than a
   quarter of what most similar shops' do. Those have the same grain and group, and a median from half
   to double. It takes 12 days (`--min-days`) and 5 such shops (`--min-peers`) with as many days.
+
+A shop's grain is listed under "Copying may be missed" if its month has too few different figures to
+tell, or else if it has no return above 0 from an earlier month. That changes no rank or exit code.
 
 Closed days and *round figures* are never evidence of copying or uniformity. A figure is round if
 rations in batches of 5 (`--round-batch`) make it up, as 350 kg is ten rations of 35, or if it's whole
@@ -126,9 +126,21 @@ so 625 kg is missing, where 123.2 kg is allowed. Amba's count is 12.5 kg under, 
   figure, are more often only listed.
 - Only exact copies are found. One that's doubled, raised by a ration or altered every few days is
   neither found nor listed.
+- One changed figure splits a copied month into two runs, and both may be too short to be named or listed.
+- A page that's copied weekday by weekday can be missed in a large district if different days are closed,
+  and so can a single week.
+- A copy from another grain, such as March's wheat from February's rice, isn't looked for.
+- Last month's copy can be named again, at full points, if one more figure matches by chance this month.
+- Honest shops whose households keep closely to a weekly rota can be named for copying.
+- Where half of the similar shops have a fixed quota, a uniform shop is neither named nor listed.
 - The same number of households every day, such as 420 kg with a 35 kg ration, is only listed as not
   checked for uniformity. With household rations of both 35 and 12 kg, so is any whole number of
   kilograms.
+- A file that was cut short isn't noticed if its last row still reads, as when 175 becomes 17.
+- A delivery that's entered twice on one day counts twice with no warning, and can hide a shortfall.
+- A count with a mistyped year drops out of its month's review in silence, with any loss that it showed.
+- Ditto marks (`"`) in a hand-edited file make one cell of all that's between them, so a row can be lost
+  with no warning.
 
 ## What's proved, and what's tested
 
@@ -194,8 +206,9 @@ review", at the end of the report.
   the shop's own.
 - Proved: no figure that counts against a shop is round, zero or from one of its closed days. A reported
   run has at least `--min-run` different figures that count, and one of them is in the month.
-- Proved: a match that the search finds is judged too weak only if it lacks those figures, or if chance
-  is estimated to give it too often.
+- Proved: a match that's put to the rule is judged too weak only if it lacks those figures, or if chance
+  is estimated to give it too often. That the search passes over no match that could convince is only
+  tested.
 - Proved: a register with returns in the month, but none above 0 before it, always gets a limit that says
   copying may be missed. It gets the one about an earlier month just when it isn't listed for too few
   figures.
@@ -235,6 +248,7 @@ review", at the end of the report.
   it, the Settings line, which values of N are refused, and that the exit code is the same.
 
 One test makes up a year of 2,000 shops, with 1.25 million returns, and expects just its six planted
-shops to be named, and two more once it adds weekly counts. The program takes 4 to 9 seconds and 270 MB
-on that, and took 12 seconds and 880 MB with a wrong count for every day. Time grows with the square of
-the number of shops, and 2,000 shops that all filed the same page all year took 3 minutes.
+shops to be named, and two more once it adds weekly counts. The program takes about a second and 230 MB
+on that, and took 2 seconds and 510 MB with a wrong count for every open day. Another test has two years
+of 2,000 very small shops, which take about a second with `--min-run 3`. Time grows with the square of
+the number of shops, and 2,000 shops that all filed the same page all year took 80 seconds.
