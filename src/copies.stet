@@ -420,9 +420,16 @@ fn Search.pages_to_try(self, subject: Size, own: [Entry]) -> List<Page> {
     for page in pages { odds[page] *= weight }
   }
 
+  first_day = @standard.month.first_day()
   var found = List<Page>()
   for at, page in @pages {
-    if odds[at] >= @standard.least_odds and @could_be_source(subject, page.register, page.month) {
+    if odds[at] < @standard.least_odds { continue }
+    if @registers[page.register].grain == @registers[subject].grain
+        and could_be_copied(
+          first_day,
+          page.month.first_day(),
+          is_same_shop: page.register == subject,
+        ) {
       found.push(page)
     }
   }
@@ -431,7 +438,7 @@ fn Search.pages_to_try(self, subject: Size, own: [Entry]) -> List<Page> {
 }
 
 // Whether the month under review could have been copied from this page.
-fn Search.could_be_source(self, subject: Int, source: Int, month: YearMonth) -> Bool {
+spec fn Search.could_be_source(self, subject: Int, source: Int, month: YearMonth) -> Bool {
   0 <= subject < @registers.size
     and 0 <= source < @registers.size
     and @registers[source].grain == @registers[subject].grain
