@@ -1,6 +1,6 @@
 import random
 import ./calendar { Calendar }
-import ./helpers { march, rice_shop }
+import ./helpers { march, march_standard, rice_shop }
 
 const varied: List<Int> = [412, 388, 251, 603, 477, 329, 561, 294, 518, 366]
 
@@ -170,10 +170,6 @@ test "small honest shops match by chance, and aren't named, but a copied month s
   expect found(shops) == ["X 2026-03-01 < S7 2026-01-01 x31"]
 }
 
-fn in_march(min_run: Int, least_odds: F64) -> Standard {
-  Standard { month: march, thresholds: Thresholds { min_run }, least_odds }
-}
-
 test "the shortest run that could convince is found, in the two longest months" {
   registers = [
     rice_shop("A", "2026-07-01", List.filled_by(62, at => 401 + at)),
@@ -192,7 +188,7 @@ test "every cited pair is real, and is cited once" (first: List<Figure>, second:
     rice_shop("A", "2026-02-25", first + second),
     rice_shop("B", "2026-02-27", second + first),
   ]
-  search = Search.by_standard(registers, in_march(3, 1.0))
+  search = Search.by_standard(registers, march_standard(1.0, min_run: 3))
   for subject, register in registers {
     var cited = Set<Size>()
     for Copied { source_shop, run, .. } in search.copies_in(subject) {
@@ -312,7 +308,7 @@ fn shared_runs(register: Register, other: Register, standard: Standard) -> List<
 
 test "a match within the month names both shops, unless too few figures count" (seed: Int) {
   registers = tangled(seed)
-  standard = in_march(each(3, 4, 5), each(1.0, 100.0, 500.0, 20_000.0))
+  standard = march_standard(each(1.0, 100.0, 500.0, 20_000.0), min_run: each(3, 4, 5))
   search = Search.by_standard(registers, standard)
   for subject, register in registers {
     copies = search.copies_in(subject)
@@ -336,8 +332,10 @@ test "a match within the month names both shops, unless too few figures count" (
 
 test "no convincing run is left out, by a search that tries everything" (seed: Int) {
   registers = tangled(seed)
-  search =
-    Search.by_standard(registers, in_march(each(3, 4, 5), each(1.0, 500.0, 20_000.0, 300_000.0)))
+  search = Search.by_standard(
+    registers,
+    march_standard(each(1.0, 500.0, 20_000.0, 300_000.0), min_run: each(3, 4, 5)),
+  )
   for subject, register in registers {
     recent = register.returns.filter(day => day.grams > 0 and day.date.month is 2 | 3)
     all_matched = recent.map(day => Pair { own: day, source: day })

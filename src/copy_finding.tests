@@ -1,19 +1,12 @@
 // Whole reports on districts whose shops' figures match.
-import ./helpers { Records, date }
+import server/scenarios
+import ./helpers { Records, return_rows, shop_rows }
 
-// Rows of returns from Monday to Saturday. Each word of `kilograms` is one day's.
-fn rows(shop: Str, first_day: Str, kilograms: Str) -> Text {
-  days = date(first_day).through(date("2026-03-31")).filter(day => day.weekday() != 7)
-  var out = ""
-  for at, figure in kilograms.words().list() { out.add("{shop},rice,{days[at]},{figure}\n") }
-  out
+fn at_35_kg(households: Str) -> List<Int> {
+  households.words().map(word => 35 * (word.to_int() else panic("not a number")))
 }
 
-fn at_35_kg(households: Str) -> Text {
-  households.words().map(word => "{35 * (word.to_int() else panic("not a number"))}").join(" ")
-}
-
-test "honest shops that serve at most 24 households a day aren't named" {
+test "honest shops that serve at most 24 households a day aren't named" with scenarios {
   // Each shop has a line for February and one for March. The first two match for 14 days by chance.
   households = """
     24 24 24 24 24 24 24 24 24 18 24 8 13 7 7 7 3 1 2 0 2 2 0 1
@@ -68,8 +61,8 @@ test "honest shops that serve at most 24 households a day aren't named" {
   shops = ["Amba", "Belur"] + List.filled_by(22, at => "S{(at + 3).zero_pad(2)}")
   var returns = ""
   for at, shop in shops {
-    returns.add(rows(shop, "2026-02-02", at_35_kg(households.lines()[2 * at])))
-    returns.add(rows(shop, "2026-03-02", at_35_kg(households.lines()[2 * at + 1])))
+    returns.add(return_rows(shop, "2026-02-02", at_35_kg(households.lines()[2 * at])))
+    returns.add(return_rows(shop, "2026-03-02", at_35_kg(households.lines()[2 * at + 1])))
   }
 
   expected = """
@@ -90,12 +83,13 @@ test "honest shops that serve at most 24 households a day aren't named" {
         S17, S18, S19, S20, S21, S22, S23, S24
 
     """
-  expect Records { shops, returns }.report() == expected
+  expect Records { shops: shop_rows(shops), returns }.review().stdout == expected
 }
 
-test "a shop with a daily limit that copies a whole month is named, and every day counts" {
+test "a shop with a daily limit that copies a whole month is named, and every day counts"
+    with scenarios {
   page = at_35_kg("24 24 24 24 24 24 24 24 24 19 18 24 17 14 12 7 4 9 7 7 3 2 1 2")
-  returns = rows("Amba", "2026-02-02", page) + rows("Amba", "2026-03-02", page)
+  returns = return_rows("Amba", "2026-02-02", page) + return_rows("Amba", "2026-03-02", page)
   expected = """
     Ration returns for 2026-03
     24 returns from 1 shop, up to 2026-03-28
@@ -152,17 +146,23 @@ test "a shop with a daily limit that copies a whole month is named, and every da
         rice: Amba
 
     """
-  expect Records { shops: ["Amba"], returns }.report() == expected
+  expect Records { shops: shop_rows(["Amba"]), returns }.review().stdout == expected
 }
 
-test "a shop with no earlier figures is listed, unless it already is for having too few" {
-  amba = "626.870 453.218 624.409 473.836 457.074 631.747 552.466 483.109 320.332 441.637"
-  belur = "426.561 301.094 268.814 321.286 509.461 363.763 385.256 602.343 478.674 578.544 407.824"
-  chandor = "0 470.803 515.941 452.305 550.953 433.978 530.023 556.747 463.687 556.316 371.837"
-  returns = rows("Amba", "2026-03-02", amba)
-    + rows("Belur", "2026-02-28", belur)
-    + rows("Chandor", "2026-02-28", chandor)
-    + rows("Devli", "2026-03-02", "350 ".repeat(10))
+test "a shop with no earlier figures is listed, unless it already is for having too few"
+    with scenarios {
+  amba = [626.870, 453.218, 624.409, 473.836, 457.074, 631.747, 552.466, 483.109, 320.332, 441.637]
+  belur = [
+    426.561, 301.094, 268.814, 321.286, 509.461, 363.763, 385.256, 602.343, 478.674, 578.544,
+    407.824,
+  ]
+  chandor = [
+    0.0, 470.803, 515.941, 452.305, 550.953, 433.978, 530.023, 556.747, 463.687, 556.316, 371.837,
+  ]
+  returns = return_rows("Amba", "2026-03-02", amba)
+    + return_rows("Belur", "2026-02-28", belur)
+    + return_rows("Chandor", "2026-02-28", chandor)
+    + return_rows("Devli", "2026-03-02", List.filled(10, 350))
   expected = """
     Ration returns for 2026-03
     40 returns from 4 shops, up to 2026-03-12
@@ -185,27 +185,29 @@ test "a shop with no earlier figures is listed, unless it already is for having 
         rice: Amba, Belur, Chandor, Devli
 
     """
-  expect Records { shops: ["Amba", "Belur", "Chandor", "Devli"], returns }.report() == expected
+  shops = shop_rows(["Amba", "Belur", "Chandor", "Devli"])
+  expect Records { shops, returns }.review().stdout == expected
 }
 
 // New opens on March 5, and fills March 9 to 13 with Old's figures from March 2 to 6.
 fn new_and_old(closures: Str) -> Records {
-  earlier = "647.531 559.906 272.433"
-  copied = "328.966 371.593 582.849 329.493 524.297"
-  february = """
-    374.761 560.714 535.332 318.379 443.963 566.628 498.540 578.057 554.533 284.355 567.508 256.903
-    496.012 385.976 538.769 372.856 350.529 625.992 496.553 533.626 538.165 499.746 458.212 585.055
-    """
-  later = "454.439 638.629 257.941 602.012 283.570 333.571"
+  earlier = [647.531, 559.906, 272.433]
+  copied = [328.966, 371.593, 582.849, 329.493, 524.297]
+  february = [
+    374.761, 560.714, 535.332, 318.379, 443.963, 566.628, 498.540, 578.057, 554.533, 284.355,
+    567.508, 256.903, 496.012, 385.976, 538.769, 372.856, 350.529, 625.992, 496.553, 533.626,
+    538.165, 499.746, 458.212, 585.055,
+  ]
+  later = [454.439, 638.629, 257.941, 602.012, 283.570, 333.571]
   Records {
-    shops: ["New", "Old"],
+    shops: shop_rows(["New", "Old"]),
     closures: "New,2026-03-01,2026-03-04\n{closures}",
-    returns: rows("New", "2026-03-05", "{earlier} {copied}")
-      + rows("Old", "2026-02-02", "{february} {copied} {later}"),
+    returns: return_rows("New", "2026-03-05", earlier[..] + copied)
+      + return_rows("Old", "2026-02-02", february[..] + copied + later),
   }
 }
 
-test "a match within the month that's enough to name one shop names both" {
+test "a match within the month that's enough to name one shop names both" with scenarios {
   expected = """
     Ration returns for 2026-03
     19 returns from 2 shops, up to 2026-03-13
@@ -267,10 +269,10 @@ test "a match within the month that's enough to name one shop names both" {
         rice: New, Old
 
     """
-  expect new_and_old("").report() == expected
+  expect new_and_old("").review().stdout == expected
 }
 
-test "a shop isn't named for another's match if too few of its figures count" {
+test "a shop isn't named for another's match if too few of its figures count" with scenarios {
   expected = """
     Ration returns for 2026-03
     19 returns from 2 shops, up to 2026-03-13
@@ -315,5 +317,5 @@ test "a shop isn't named for another's match if too few of its figures count" {
         rice: New, Old
 
     """
-  expect new_and_old("New,2026-03-09,2026-03-09\n").report() == expected
+  expect new_and_old("New,2026-03-09,2026-03-09\n").review().stdout == expected
 }

@@ -1,28 +1,27 @@
 import ./calendar { Calendar }
-import ./helpers { march, rice_shop }
+import ./helpers { march_standard, rice_shop }
 
 // Judges a run in which every one of the shop's returns has a match.
 fn judge_all(register: Register, least_odds: F64 = 1.0) -> Verdict? {
   run = register.returns.map(day => Pair { own: day, source: day })
-  standard = Standard { month: march, thresholds: Thresholds {}, least_odds }
-  judge(register, register.returns, run, standard)
+  judge(register, register.returns, run, march_standard(least_odds))
 }
 
-fn in_march(kilograms: [Int]) -> Register { rice_shop("A", "2026-03-02", kilograms) }
+fn march_shop(kilograms: [Int]) -> Register { rice_shop("A", "2026-03-02", kilograms) }
 
 test "five different figures are enough, and four aren't" {
-  expect judge_all(in_march([11, 12, 13, 14, 15]))?.counted.size == 5
-  expect judge_all(in_march([11, 12, 13, 14, 11, 12, 13, 14])) is none
+  expect judge_all(march_shop([11, 12, 13, 14, 15]))?.counted.size == 5
+  expect judge_all(march_shop([11, 12, 13, 14, 11, 12, 13, 14])) is none
 }
 
 test "round figures and empty days neither count nor add to the odds" {
-  expect judge_all(in_march([11, 12, 13, 14, each(0, 175, 350)])) is none
-  expect judge_all(in_march([11, 350, 12, 0, 13, 700, 14, 15]))?.odds == 3125.0
+  expect judge_all(march_shop([11, 12, 13, 14, each(0, 175, 350)])) is none
+  expect judge_all(march_shop([11, 350, 12, 0, 13, 700, 14, 15]))?.odds == 3125.0
 }
 
 test "a figure from a closed day doesn't count" {
   register = Register {
-    ..in_march([11, 12, 13, 14, 15]),
+    ..march_shop([11, 12, 13, 14, 15]),
     calendar: Calendar { weekdays: [1, 2, 3, 4] },
   }
 
@@ -30,17 +29,17 @@ test "a figure from a closed day doesn't count" {
 }
 
 test "whole rations that aren't round can show copying" {
-  expect judge_all(in_march([420, 245, 665, 805, 385])) is not none
+  expect judge_all(march_shop([420, 245, 665, 805, 385])) is not none
 }
 
 test "a figure that the shop often reports weighs less" {
-  expect judge_all(in_march([11, 12, 13, 14, 15, 16]), 46_656.0) is not none
-  expect judge_all(in_march([11, 12, 13, 14, 15, 16]), 46_657.0) is none
-  expect judge_all(in_march([15, 11, 12, 13, 14, 15]))?.odds == 11_664.0
+  expect judge_all(march_shop([11, 12, 13, 14, 15, 16]), 46_656.0) is not none
+  expect judge_all(march_shop([11, 12, 13, 14, 15, 16]), 46_657.0) is none
+  expect judge_all(march_shop([15, 11, 12, 13, 14, 15]))?.odds == 11_664.0
 }
 
 test "a stretch of one figure weighs as one day, though each of its days counts" {
-  verdict = judge_all(in_march(each([15, 15, 11, 12, 13, 14], [15, 350, 0, 15, 11, 12, 13, 14])))
+  verdict = judge_all(march_shop(each([15, 15, 11, 12, 13, 14], [15, 350, 0, 15, 11, 12, 13, 14])))
   expect verdict?.odds == 3888.0 and verdict?.counted.size == 6
 }
 
@@ -50,12 +49,11 @@ test "a run has to reach the month under review" {
 }
 
 test "a shop's copy of its own figures doesn't make them look common" {
-  register = in_march([11, 12, 13, 14, 15, 11, 12, 13, 14, 15])
+  register = march_shop([11, 12, 13, 14, 15, 11, 12, 13, 14, 15])
   run = List.filled_by(5, at => Pair {
     own: register.returns[at + 5],
     source: register.returns[at],
   })
 
-  standard = Standard { month: march, thresholds: Thresholds {}, least_odds: 1.0 }
-  expect judge(register, register.returns, run, standard)?.odds == 100_000.0
+  expect judge(register, register.returns, run, march_standard(1.0))?.odds == 100_000.0
 }

@@ -1,8 +1,8 @@
 // Whole reports on districts whose shops were counted more than once.
-import time { YearMonth }
-import ./helpers { Records, date }
+import server/scenarios
+import ./helpers { Records, return_rows, shop_rows }
 
-test "a count is a finding, a limit or nothing, by how far it is from the book" {
+test "a count is a finding, a limit or nothing, by how far it is from the book" with scenarios {
   counts = """
     Amba,rice,2026-03-04,1142.699
     Belur,rice,2026-03-04,1142.698
@@ -37,7 +37,13 @@ test "a count is a finding, a limit or nothing, by how far it is from the book" 
     Devli,rice,2026-03-03,175
     Devli,rice,2026-03-04,350
     """
-  records = Records { shops: ["Amba", "Belur", "Chandor", "Devli"], counts, deliveries, returns }
+  records = Records {
+    shops: shop_rows(["Amba", "Belur", "Chandor", "Devli"]),
+    counts,
+    deliveries,
+    returns,
+  }
+
   expected = """
     Ration returns for 2026-03
     12 returns from 4 shops, up to 2026-03-04
@@ -95,10 +101,11 @@ test "a count is a finding, a limit or nothing, by how far it is from the book" 
         rice: Amba, Belur, Chandor, Devli
 
     """
-  expect records.report() == expected
+  expect records.review().stdout == expected
 }
 
-test "a book may be below zero, and its surplus comes after each count's short days" {
+test "a book may be below zero, and its surplus comes after each count's short days"
+    with scenarios {
   counts = """
     Amba,rice,2026-03-02,100
     Amba,rice,2026-03-04,0
@@ -111,7 +118,7 @@ test "a book may be below zero, and its surplus comes after each count's short d
     Amba,rice,2026-03-05,175
     Amba,rice,2026-03-06,175
     """
-  records = Records { shops: ["Amba"], counts, deliveries, returns }
+  records = Records { shops: shop_rows(["Amba"]), counts, deliveries, returns }
   expected = """
     Ration returns for 2026-03
     5 returns from 1 shop, up to 2026-03-06
@@ -177,10 +184,10 @@ test "a book may be below zero, and its surplus comes after each count's short d
         rice: Amba
 
     """
-  expect records.report() == expected
+  expect records.review().stdout == expected
 }
 
-test "missing returns may explain a loss, but never a surplus" {
+test "missing returns may explain a loss, but never a surplus" with scenarios {
   closures = ",2026-03-05,2026-03-05"
   counts = """
     Amba,rice,2026-03-02,2000
@@ -204,7 +211,7 @@ test "missing returns may explain a loss, but never a surplus" {
     Chandor,rice,2026-03-04,0
     Chandor,rice,2026-03-09,700
     """
-  records = Records { shops: ["Amba", "Belur", "Chandor"], closures, counts, returns }
+  records = Records { shops: shop_rows(["Amba", "Belur", "Chandor"]), closures, counts, returns }
   expected = """
     Ration returns for 2026-03
     12 returns from 3 shops, up to 2026-03-09
@@ -266,13 +273,14 @@ test "missing returns may explain a loss, but never a surplus" {
         rice: Amba, Belur, Chandor
 
     """
-  expect records.report() == expected
+  expect records.review().stdout == expected
 }
 
-test "one day with no return is given in the singular" {
+test "one day with no return is given in the singular" with scenarios {
   counts = "Amba,rice,2026-03-02,1000\nAmba,rice,2026-03-04,0"
-  records = Records { shops: ["Amba"], counts, returns: "Amba,rice,2026-03-02,175" }
-  expect records.report().contains("- Grain may have been issued on 1 open day with no return.")
+  records = Records { shops: shop_rows(["Amba"]), counts, returns: "Amba,rice,2026-03-02,175" }
+  expect records.review().stdout
+    .contains("- Grain may have been issued on 1 open day with no return.")
 }
 
 // Amba is counted around both ends of March, and Belur files nothing.
@@ -291,10 +299,10 @@ fn counted_across_months() -> Records {
     Amba,rice,2026-03-31,175
     Amba,rice,2026-04-01,175
     """
-  Records { shops: ["Amba", "Belur"], closures, counts, returns }
+  Records { shops: shop_rows(["Amba", "Belur"]), closures, counts, returns }
 }
 
-test "April 1's count closes March, and a shop that filed nothing is judged too" {
+test "April 1's count closes March, and a shop that filed nothing is judged too" with scenarios {
   records = counted_across_months()
   expected = """
     Ration returns for 2026-03
@@ -354,10 +362,10 @@ test "April 1's count closes March, and a shop that filed nothing is judged too"
         rice: Amba
 
     """
-  expect records.report() == expected
+  expect records.review().stdout == expected
 }
 
-test "April judges just the count of April 2" {
+test "April judges just the count of April 2" with scenarios {
   records = counted_across_months()
   expected = """
     Ration returns for 2026-04
@@ -398,10 +406,10 @@ test "April judges just the count of April 2" {
         rice: Amba
 
     """
-  expect records.report(YearMonth { year: 2026, month: 4 }) == expected
+  expect records.review(month: "2026-04").stdout == expected
 }
 
-test "a shop's losses add up for its rank, and its findings and limits go by date" {
+test "a shop's losses add up for its rank, and its findings and limits go by date" with scenarios {
   counts = """
     Amba,rice,2026-03-02,1000
     Belur,rice,2026-03-02,1000
@@ -423,7 +431,7 @@ test "a shop's losses add up for its rank, and its findings and limits go by dat
     Devli,rice,2026-03-02,175
     Devli,rice,2026-03-03,175
     """
-  records = Records { shops: ["Amba", "Belur", "Chandor", "Devli"], counts, returns }
+  records = Records { shops: shop_rows(["Amba", "Belur", "Chandor", "Devli"]), counts, returns }
   expected = """
     Ration returns for 2026-03
     8 returns from 4 shops, up to 2026-03-03
@@ -514,10 +522,10 @@ test "a shop's losses add up for its rank, and its findings and limits go by dat
         rice: Amba, Belur, Chandor, Devli
 
     """
-  expect records.report(allowance: 20) == expected
+  expect records.review("--allowance 20").stdout == expected
 }
 
-test "with --top, every difference from the book is still in the report once" {
+test "with --top, every difference from the book is still in the report once" with scenarios {
   shops: List<Text> = ["Amba", "Belur", "Chandor", "Devli"]
   counts = """
     Amba,rice,2026-03-03,700
@@ -528,14 +536,15 @@ test "with --top, every difference from the book is still in the report once" {
 
     """
   records = Records {
-    shops,
+    shops: shop_rows(shops),
     counts: counts + shops.map(shop => "{shop},rice,2026-03-02,1000\n").join(""),
     returns: shops.map(shop => "{shop},rice,2026-03-02,175\n{shop},rice,2026-03-03,175\n").join(""),
   }
 
   differences = ["125 kg under", "60 kg under", "40.001 kg under", "30 kg over", "2 kg under"]
   for top in 1..=4 {
-    for difference in differences { expect records.report(top: top).count(difference) == 1 }
+    report = records.review("--top {top}").stdout
+    for difference in differences { expect report.count(difference) == 1 }
   }
 
   expected = """
@@ -550,20 +559,14 @@ test "with --top, every difference from the book is still in the report once" {
       Counts that differ from the book by no more than the allowance:
         rice: Devli (2 kg under on 2026-03-03)
     """
-  expect records.report(top: 1).contains(expected)
+  expect records.review("--top 1").stdout.contains(expected)
 }
 
-// Rows of 175 kg, from Monday to Saturday.
-fn steady(shop: Str, first: Str, last: Str) -> Text {
-  days = date(first).through(date(last)).filter(day => day.weekday() != 7)
-  days.map(day => "{shop},rice,{day},175\n").join("")
-}
-
-test "a typo last June doesn't excuse a loss in March" {
+test "a typo last June doesn't excuse a loss in March" with scenarios {
   counts = "Amba,rice,2026-03-01,10000\nAmba,rice,2026-04-01,0\n"
   returns = "Amba,rice,2025-06-02,17500\n"
-    + steady("Amba", "2026-03-02", "2026-03-09")
-    + steady("Amba", "2026-03-11", "2026-03-31")
+    + return_rows("Amba", "2026-03-02", List.filled(7, 175))
+    + return_rows("Amba", "2026-03-11", List.filled(18, 175))
   expected = """
     Ration returns for 2026-03
     25 returns from 1 shop, up to 2026-03-31
@@ -604,10 +607,10 @@ test "a typo last June doesn't excuse a loss in March" {
         rice: Amba
 
     """
-  expect Records { shops: ["Amba"], counts, returns }.report() == expected
+  expect Records { shops: shop_rows(["Amba"]), counts, returns }.review().stdout == expected
 }
 
-test "a count on March 9 allows for a return of January 8, but not of January 7" {
+test "a count on March 9 allows for a return of January 8, but not of January 7" with scenarios {
   counts = """
     Amba,rice,2026-03-02,2000
     Amba,rice,2026-03-09,625
@@ -617,9 +620,9 @@ test "a count on March 9 allows for a return of January 8, but not of January 7"
     Chandor,rice,2026-03-09,1500
     """
   returns = "Amba,rice,2026-01-08,700\n"
-    + steady("Amba", "2026-03-03", "2026-03-07")
+    + return_rows("Amba", "2026-03-03", List.filled(5, 175))
     + "Belur,rice,2026-01-07,700\n"
-    + steady("Belur", "2026-03-03", "2026-03-07")
+    + return_rows("Belur", "2026-03-03", List.filled(5, 175))
     + "Chandor,rice,2026-01-07,700\n"
   expected = """
     Ration returns for 2026-03
@@ -686,5 +689,6 @@ test "a count on March 9 allows for a return of January 8, but not of January 7"
         rice: Amba, Belur
 
     """
-  expect Records { shops: ["Amba", "Belur", "Chandor"], counts, returns }.report() == expected
+  expect Records { shops: shop_rows(["Amba", "Belur", "Chandor"]), counts, returns }.review().stdout
+    == expected
 }

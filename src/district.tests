@@ -1,7 +1,5 @@
 import ./grams { Grams, kg }
-import ./helpers { date }
-
-const header = "shop,grain,date,kg\n"
+import ./helpers { date, header }
 
 table sample(which: Sheet) -> Str {
   :shops        => "shop,open_days,group\nB,Mon-Sat,Town\nA,Mon-Fri,\nC,Sun,\n"

@@ -30,7 +30,7 @@ fn complain(exit_code: u8, message: Str) -> u8 {
   io.report(exit_code, "ration-check: {system.unquoted_line(message)}")
 }
 
-fn main() -> u8 {
+pub fn main() -> u8 {
   options = cli.read<Options>("ration-check") catch e { return cli.report(e) }
   folder = options.folder.path()
   records = district.load(sheet => io.read_text("{folder}/{sheet.file}")) catch e {
