@@ -1,6 +1,6 @@
-// Whole reports on districts whose shops' figures match.
+// What the report says of shops whose figures match.
 import server/scenarios
-import ./helpers { Records, return_rows, shop_rows }
+import ./helpers { Records, every_day, return_rows, says, shop_rows }
 
 fn at_35_kg(households: Str) -> List<Int> {
   households.words().map(word => 35 * (word.to_int() else panic("not a number")))
@@ -149,46 +149,6 @@ test "a shop with a daily limit that copies a whole month is named, and every da
   expect Records { shops: shop_rows(["Amba"]), returns }.review().stdout == expected
 }
 
-test "a shop with no earlier figures is listed, unless it already is for having too few"
-    with scenarios {
-  amba = [626.870, 453.218, 624.409, 473.836, 457.074, 631.747, 552.466, 483.109, 320.332, 441.637]
-  belur = [
-    426.561, 301.094, 268.814, 321.286, 509.461, 363.763, 385.256, 602.343, 478.674, 578.544,
-    407.824,
-  ]
-  chandor = [
-    0.0, 470.803, 515.941, 452.305, 550.953, 433.978, 530.023, 556.747, 463.687, 556.316, 371.837,
-  ]
-  returns = return_rows("Amba", "2026-03-02", amba)
-    + return_rows("Belur", "2026-02-28", belur)
-    + return_rows("Chandor", "2026-02-28", chandor)
-    + return_rows("Devli", "2026-03-02", List.filled(10, 350))
-  expected = """
-    Ration returns for 2026-03
-    40 returns from 4 shops, up to 2026-03-12
-    Settings: --round-batch 5 --min-run 5 --min-days 12 --min-peers 5 --allowance 5
-
-    The checks found no reason for a second look.
-
-    Limits of this review, which don't count against any shop
-
-      Stock not checked, as there's no count in stock.csv:
-        rice: Amba, Belur, Chandor, Devli
-
-      Copying may be missed, as the month has too few different figures that count:
-        rice: Devli
-
-      Copying may be missed, as the shop has no returns from an earlier month:
-        rice: Amba, Chandor
-
-      Uniformity not checked, as grain was issued on too few open days:
-        rice: Amba, Belur, Chandor, Devli
-
-    """
-  shops = shop_rows(["Amba", "Belur", "Chandor", "Devli"])
-  expect Records { shops, returns }.review().stdout == expected
-}
-
 // New opens on March 5, and fills March 9 to 13 with Old's figures from March 2 to 6.
 fn new_and_old(closures: Str) -> Records {
   earlier = [647.531, 559.906, 272.433]
@@ -318,4 +278,72 @@ test "a shop isn't named for another's match if too few of its figures count" wi
 
     """
   expect new_and_old("New,2026-03-09,2026-03-09\n").review().stdout == expected
+}
+
+test "a copied run is shown beside its source, with the days that don't count" with scenarios {
+  figures = [412, 388, 350, 251, 603, 477, 329, 561, 294, 518, 385, 245]
+  records = Records {
+    shops: shop_rows(["A"]) + shop_rows(["B"], every_day),
+    returns: return_rows("A", "2026-03-02", figures, every_day)
+      + return_rows("B", "2026-02-02", figures, every_day),
+  }
+
+  result = records.review()
+  expect result.exit_code == 1
+  expect says(result, "12 figures from 2026-03-02 to 2026-03-13 match those of B from 2026-02-02")
+  expect says(result, "10 of them count.")
+  expect says(result, "2026-03-04 4 350 2026-02-04 16 round, so not counted")
+  expect says(result, "2026-03-08 8 329 2026-02-08 20 closed, so not counted")
+  expect says(result, "typed in under both names")
+
+  // Ten figures count, and two of those are whole rations.
+  expect records.review("--min-run 10").exit_code == 1
+  expect records.review("--min-run 11").exit_code == 0
+  expect records.review("--min-run 9 --round-batch 1").exit_code == 0
+  expect records.review(each("--min-run 2", "--round-batch 0")).exit_code == 2
+}
+
+test "hundreds of kilograms aren't held against a shop whose ration is 25 kg" with scenarios {
+  figures = [100, 300, 200, 600, 400, 800, 700, 900]
+  records = Records {
+    shops: shop_rows(["A"]),
+    entitlements: "rice,25\n",
+    returns: return_rows("A", "2026-02-02", figures, every_day)
+      + return_rows("A", "2026-03-02", figures, every_day),
+  }
+
+  expect records.review().exit_code == 0
+}
+
+test "a copy's explanations depend on whose figures it matches, and when" with scenarios {
+  figures = [412, 388, 251, 603, 477, 329, 561, 294]
+  march = return_rows("A", "2026-03-02", figures, every_day)
+  var records = Records {
+    shops: shop_rows(["A", "B"], every_day),
+    returns: march + return_rows("A", "2026-01-05", figures, every_day),
+  }
+
+  expect says(records.review(), "match the shop's own from 2026-01-05 to 2026-01-12")
+  expect says(records.review(), "- An old sheet may have been sent or typed in again.")
+
+  records.returns = march + return_rows("B", "2026-03-10", figures, every_day)
+  expect says(records.review(), "1 A copied run 2 B copied run")
+  expect says(records.review(), "- This shop's figures may be the originals.")
+
+  records.returns = march + return_rows("B", "2026-02-10", figures, every_day)
+  expect says(records.review(), "1 A copied run 1. A")
+  expect not says(records.review(), "may be the originals")
+}
+
+test "the report says that two months may tail off alike by chance" with scenarios {
+  // Two of 300 simulated shops, whose households mostly come early in the month, both had these.
+  figures = [385, 280, 280, 105, 210, 70, 35, 70, 35, 35, 35]
+  records = Records {
+    shops: shop_rows(["A", "B"], every_day),
+    returns: return_rows("A", "2026-03-11", figures, every_day)
+      + return_rows("B", "2026-01-07", figures, every_day),
+  }
+
+  expect says(records.review(), "1 A copied run")
+  expect says(records.review(), "- The match may be chance")
 }

@@ -1,4 +1,6 @@
-import ./helpers { date, march }
+// What the report says of days on which issues exceed stock.
+import server/scenarios
+import ./helpers { Records, date, march, one_shop, says, shop_rows }
 
 // What a day had: its deliveries, and its return if it has one.
 data Day { delivered: List<u8>, issued: u8? } where delivered.size <= 2
@@ -63,4 +65,58 @@ test "a shortfall's figures and rows agree with a ledger kept day by day" (
   expect finding.summary.contains(
     "{kg(arrived.sum(it => it.grams))} kg came in{source(:deliveries, arrived)} and"
   )
+}
+
+test "a shortfall is shown with its arithmetic and its rows" with scenarios {
+  records = Records { ..one_shop(), counts: "A,rice,2026-03-01,149.999\n" }
+  result = records.review()
+  expect result.exit_code == 1
+  expect says(result, "rice: issues exceed stock Issues exceed stock on 1 day, by up to 0.001 kg.")
+  expect says(result, "The count on 2026-03-01 was 149.999 kg (stock.csv row 2).")
+  expect says(result, "0 kg came in and 70 kg went out (returns.csv row 2), leaving 79.999 kg.")
+  expect says(result, "2026-03-03 0 80 -0.001 returns.csv row 3")
+  expect says(result, "None is on record after 2026-03-03.")
+}
+
+test "a delivery that may have been entered late is named" with scenarios {
+  var records = Records {
+    ..one_shop(),
+    counts: "A,rice,2026-03-01,0\n",
+    deliveries: "A,rice,2026-03-05,1000\n",
+  }
+
+  expect says(records.review(), "rice: issues ahead of a delivery")
+  expect says(records.review(), "7 days sooner: 1,000 kg dated 2026-03-05 (deliveries.csv row 2).")
+
+  records.deliveries = "A,rice,2026-03-25,1000\n"
+  expect says(records.review(), "rice: issues exceed stock")
+  expect says(
+    records.review(),
+    "next on record is 1,000 kg dated 2026-03-25 (deliveries.csv row 2).",
+  )
+}
+
+test "a late delivery is said to cover just the days in its table" with scenarios {
+  // February 2 would still be short.
+  records = Records {
+    shops: shop_rows(["A"]),
+    counts: "A,rice,2026-02-01,0\n",
+    returns: "A,rice,2026-02-02,70\nA,rice,2026-03-02,80\n",
+    deliveries: "A,rice,2026-03-05,1000\n",
+  }
+
+  expect says(records.review(), "No day in this table would be short if this grain had arrived")
+}
+
+test "short days that rest on different counts make separate findings" with scenarios {
+  var records = Records { ..one_shop(), counts: "A,rice,2026-03-03,20\nA,rice,2026-03-01,60\n" }
+  first = "on 1 day, by up to 10 kg. The count on 2026-03-01 was 60 kg (stock.csv row 3)."
+  second = "on 1 day, by up to 60 kg. The count on 2026-03-03 was 20 kg (stock.csv row 2)."
+  expect says(records.review(), "1. A rice: issues exceed stock Issues exceed stock {first}")
+  expect says(records.review(), "mistyped. rice: issues exceed stock Issues exceed stock {second}")
+
+  // This is dated after the second count, and is enough for just the first shortfall.
+  records.deliveries = "A,rice,2026-03-05,10\n"
+  expect says(records.review(), "issues ahead of a delivery Issues exceed stock {first}")
+  expect says(records.review(), "issues exceed stock Issues exceed stock {second}")
 }
