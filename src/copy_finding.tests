@@ -1,5 +1,5 @@
 // What the report says of shops whose figures match.
-import server/scenarios
+import server/scenarios { CommandResult }
 import ./helpers { Records, every_day, return_rows, says, shop_rows }
 
 fn at_35_kg(households: Str) -> List<Int> {
@@ -346,4 +346,258 @@ test "the report says that two months may tail off alike by chance" with scenari
 
   expect says(records.review(), "1 A copied run")
   expect says(records.review(), "- The match may be chance")
+}
+
+test "a copy that goes date by date notes its round and closed days" with scenarios {
+  january = [412, 388, 251, 603, 350, 329, 561, 294, 518, 366, 433, 272]
+  march = [388, 251, 204, 603, 350, 329, 294, 518, 211, 366, 433, 272]
+  records = Records {
+    shops: shop_rows(["Amba", "Belur"]),
+    closures: "Belur,2026-03-09,2026-03-09\n",
+    returns: return_rows("Amba", "2026-01-01", january) + return_rows("Belur", "2026-03-02", march),
+  }
+
+  expected = """
+    Ration returns for 2026-03
+    12 returns from 1 shop, up to 2026-03-14
+    Settings: --round-batch 5 --min-run 5 --min-days 12 --min-peers 5 --allowance 5
+
+    Reasons for a second look at 1 shop, strongest first. None is proof of wrongdoing.
+
+      Rank  Shop   Reasons
+         1  Belur  copied run
+
+    1. Belur
+
+      rice: copied run
+        10 figures from 2026-03-02 to 2026-03-14 match those of Amba from 2026-01-02 to 2026-01-14,
+        to the gram, passing over days with no issue. 8 of them count. The rows are in returns.csv.
+
+          Date        Row  Issued, kg  Same as     Row
+          2026-03-02   14         388  2026-01-02    3
+          2026-03-03   15         251  2026-01-03    4
+          2026-03-05   17         603  2026-01-05    5
+          2026-03-06   18         350  2026-01-06    6  round, so not counted
+          2026-03-07   19         329  2026-01-07    7
+          2026-03-09   20         294  2026-01-09    9  closed, so not counted
+          2026-03-10   21         518  2026-01-10   10
+          2026-03-12   23         366  2026-01-12   11
+          2026-03-13   24         433  2026-01-13   12
+          2026-03-14   25         272  2026-01-14   13
+
+        Innocent explanations to check:
+        - One shop's sheet may have been typed in under both names. Compare their paper registers.
+        - One dealer may run both shops, and split a joint total between them.
+        - The match may be chance, which is likelier if most households come early in the month.
+
+    Limits of this review, which don't count against any shop
+
+      No returns for the month:
+        rice: Amba
+
+      Issues on closed days, counted toward stock only:
+        rice: Belur (returns.csv row 20)
+
+      Stock not checked, as there's no count in stock.csv:
+        rice: Belur
+
+      Copying may be missed, as the shop has no returns from an earlier month:
+        rice: Belur
+
+      Uniformity not checked, as grain was issued on too few open days:
+        rice: Belur
+
+    """
+  expect records.review() == CommandResult { exit_code: 1, stdout: expected }
+}
+
+// Belur's six figures begin on February 28, and Amba has the same six from this day.
+fn match_from_february(first_day: Str) -> Records {
+  figures: List<Int> = [412, 388, 251, 603, 477, 329]
+  Records {
+    shops: shop_rows(["Amba", "Belur", "Chandor"], every_day),
+    returns: return_rows("Amba", first_day, figures + [301, 302], every_day)
+      + return_rows("Belur", "2026-02-28", figures, every_day)
+      + return_rows("Chandor", "2026-03-01", List.filled_by(12, at => 401 + at * at), every_day),
+  }
+}
+
+test "a day that both shops have in February helps to name both" with scenarios {
+  records = match_from_february("2026-02-28")
+  expected = """
+    Ration returns for 2026-03
+    24 returns from 3 shops, up to 2026-03-12
+    Settings: --round-batch 5 --min-run 5 --min-days 12 --min-peers 5 --allowance 5
+
+    Reasons for a second look at 2 shops, strongest first. None is proof of wrongdoing.
+
+      Rank  Shop   Reasons
+         1  Amba   copied run
+         2  Belur  copied run
+
+    1. Amba
+
+      rice: copied run
+        6 figures from 2026-02-28 to 2026-03-05 match those of Belur from 2026-02-28 to 2026-03-05,
+        to the gram, passing over days with no issue. 6 of them count. The rows are in returns.csv.
+
+          Date        Row  Issued, kg  Same as     Row
+          2026-02-28    2         412  2026-02-28   10
+          2026-03-01    3         388  2026-03-01   11
+          2026-03-02    4         251  2026-03-02   12
+          2026-03-03    5         603  2026-03-03   13
+          2026-03-04    6         477  2026-03-04   14
+          2026-03-05    7         329  2026-03-05   15
+
+        Innocent explanations to check:
+        - One shop's sheet may have been typed in under both names. Compare their paper registers.
+        - One dealer may run both shops, and split a joint total between them.
+        - This shop's figures may be the originals. The dates don't show who copied whom.
+        - The match may be chance, which is likelier if most households come early in the month.
+
+    2. Belur
+
+      rice: copied run
+        5 figures from 2026-03-01 to 2026-03-05 match those of Amba from 2026-03-01 to 2026-03-05,
+        to the gram, passing over days with no issue. 5 of them count. The rows are in returns.csv.
+
+          Date        Row  Issued, kg  Same as     Row
+          2026-03-01   11         388  2026-03-01    3
+          2026-03-02   12         251  2026-03-02    4
+          2026-03-03   13         603  2026-03-03    5
+          2026-03-04   14         477  2026-03-04    6
+          2026-03-05   15         329  2026-03-05    7
+
+        Innocent explanations to check:
+        - One shop's sheet may have been typed in under both names. Compare their paper registers.
+        - One dealer may run both shops, and split a joint total between them.
+        - This shop's figures may be the originals. The dates don't show who copied whom.
+        - The match may be chance, which is likelier if most households come early in the month.
+
+    Limits of this review, which don't count against any shop
+
+      Open days with no return, taken as nothing issued:
+        rice: Amba (5 days), Belur (7 days)
+
+      Stock not checked, as there's no count in stock.csv:
+        rice: Amba, Belur, Chandor
+
+      Copying may be missed, as the month has too few different figures that count:
+        rice: Belur
+
+      Copying may be missed, as the shop has no returns from an earlier month:
+        rice: Chandor
+
+      Uniformity not checked, as grain was issued on too few open days:
+        rice: Amba, Belur
+
+      Uniformity not checked, as there are too few similar shops:
+        rice: Chandor
+
+    """
+  expect records.review() == CommandResult { exit_code: 1, stdout: expected }
+}
+
+test "a day that repeats the other's February helps to name just one" with scenarios {
+  records = match_from_february("2026-03-01")
+  expected = """
+    Ration returns for 2026-03
+    25 returns from 3 shops, up to 2026-03-12
+    Settings: --round-batch 5 --min-run 5 --min-days 12 --min-peers 5 --allowance 5
+
+    Reasons for a second look at 1 shop, strongest first. None is proof of wrongdoing.
+
+      Rank  Shop  Reasons
+         1  Amba  copied run
+
+    1. Amba
+
+      rice: copied run
+        6 figures from 2026-03-01 to 2026-03-06 match those of Belur from 2026-02-28 to 2026-03-05,
+        to the gram, passing over days with no issue. 6 of them count. The rows are in returns.csv.
+
+          Date        Row  Issued, kg  Same as     Row
+          2026-03-01    2         412  2026-02-28   10
+          2026-03-02    3         388  2026-03-01   11
+          2026-03-03    4         251  2026-03-02   12
+          2026-03-04    5         603  2026-03-03   13
+          2026-03-05    6         477  2026-03-04   14
+          2026-03-06    7         329  2026-03-05   15
+
+        Innocent explanations to check:
+        - One shop's sheet may have been typed in under both names. Compare their paper registers.
+        - One dealer may run both shops, and split a joint total between them.
+        - This shop's figures may be the originals. The dates don't show who copied whom.
+        - The match may be chance, which is likelier if most households come early in the month.
+
+    Limits of this review, which don't count against any shop
+
+      Open days with no return, taken as nothing issued:
+        rice: Amba (4 days), Belur (7 days)
+
+      Stock not checked, as there's no count in stock.csv:
+        rice: Amba, Belur, Chandor
+
+      Copying may be missed, as the month has too few different figures that count:
+        rice: Belur
+
+      Copying may be missed, as the shop has no returns from an earlier month:
+        rice: Amba, Chandor
+
+      Uniformity not checked, as grain was issued on too few open days:
+        rice: Amba, Belur
+
+      Uniformity not checked, as there are too few similar shops:
+        rice: Chandor
+
+    """
+  expect records.review() == CommandResult { exit_code: 1, stdout: expected }
+}
+
+test "a shop that's listed for too few figures can still be named" with scenarios {
+  february = List.filled_by(24, at => 301 + 3 * at)
+  records = Records {
+    shops: shop_rows(["Amba"]),
+    returns: return_rows("Amba", "2026-02-02", february + february[..3]),
+  }
+
+  expected = """
+    Ration returns for 2026-03
+    3 returns from 1 shop, up to 2026-03-04
+    Settings: --round-batch 5 --min-run 3 --min-days 12 --min-peers 5 --allowance 5
+
+    Reasons for a second look at 1 shop, strongest first. None is proof of wrongdoing.
+
+      Rank  Shop  Reasons
+         1  Amba  copied run
+
+    1. Amba
+
+      rice: copied run
+        3 figures from 2026-03-02 to 2026-03-04 match the shop's own from 2026-02-02 to 2026-02-04,
+        to the gram, passing over days with no issue. 3 of them count. The rows are in returns.csv.
+
+          Date        Row  Issued, kg  Same as     Row
+          2026-03-02   26         301  2026-02-02    2
+          2026-03-03   27         304  2026-02-03    3
+          2026-03-04   28         307  2026-02-04    4
+
+        Innocent explanations to check:
+        - An old sheet may have been sent or typed in again. Compare the shop's paper register.
+        - The same households may collect on a fixed rota.
+        - The match may be chance, which is likelier if most households come early in the month.
+
+    Limits of this review, which don't count against any shop
+
+      Stock not checked, as there's no count in stock.csv:
+        rice: Amba
+
+      Copying may be missed, as the month has too few different figures that count:
+        rice: Amba
+
+      Uniformity not checked, as grain was issued on too few open days:
+        rice: Amba
+
+    """
+  expect records.review("--min-run 3") == CommandResult { exit_code: 1, stdout: expected }
 }

@@ -1,5 +1,5 @@
 // What the report says of all that the checks couldn't cover.
-import server/scenarios
+import server/scenarios { CommandResult }
 import ./helpers { Records, every_day, one_shop, return_rows, says, shop_rows }
 
 test "gaps in the records are listed, and count against nobody" with scenarios {
@@ -123,4 +123,82 @@ test "a shop with no earlier figures is listed, unless it already is for having 
     """
   shops = shop_rows(["Amba", "Belur", "Chandor", "Devli"])
   expect Records { shops, returns }.review().stdout == expected
+}
+
+test "a month with a stretch is listed unless its first 28 days would do" with scenarios {
+  amba = List.filled(4, 840) + [412, 388, 251, 603, 477, 329, 561, 294]
+  belur = List.filled(6, 805) + [413, 389, 252, 604, 478, 330]
+  chandor = List.filled(5, 0) + [414, 390, 253, 605, 479, 331, 563]
+  records = Records {
+    shops: shop_rows(["Amba", "Belur", "Chandor"], every_day),
+    returns: return_rows("Amba", "2026-03-20", amba, every_day)
+      + return_rows("Belur", "2026-03-20", belur, every_day)
+      + return_rows("Chandor", "2026-03-20", chandor, every_day),
+  }
+
+  expected = """
+    Ration returns for 2026-03
+    36 returns from 3 shops, up to 2026-03-31
+    Settings: --round-batch 5 --min-run 5 --min-days 12 --min-peers 5 --allowance 5
+
+    The checks found no reason for a second look.
+
+    Limits of this review, which don't count against any shop
+
+      Open days with no return, taken as nothing issued:
+        rice: Amba (19 days), Belur (19 days), Chandor (19 days)
+
+      Stock not checked, as there's no count in stock.csv:
+        rice: Amba, Belur, Chandor
+
+      Copying may be missed, as the month has too few different figures that count:
+        rice: Belur
+
+      Copying may be missed, as the shop has no returns from an earlier month:
+        rice: Amba, Chandor
+
+      Uniformity not checked, as grain was issued on too few open days:
+        rice: Chandor
+
+      Uniformity not checked, as too few days are left once standard figures are set aside:
+        rice: Amba, Belur
+
+    """
+  expect records.review() == CommandResult { stdout: expected }
+}
+
+test "a late count, an old count and no records each have their heading" with scenarios {
+  records = Records {
+    shops: shop_rows(["Amba", "Belur", "Chandor"]),
+    counts: "Amba,rice,2026-03-03,175\nBelur,rice,2026-02-26,350\n",
+    returns: " AMBA ,Rice,2026-03-02,175\n AMBA ,Rice,2026-03-03,175\n"
+      + return_rows("Belur", "2026-03-02", [175, 175]),
+  }
+
+  expected = """
+    Ration returns for 2026-03
+    4 returns from 2 shops, up to 2026-03-03
+    Settings: --round-batch 5 --min-run 5 --min-days 12 --min-peers 5 --allowance 5
+
+    The checks found no reason for a second look.
+
+    Limits of this review, which don't count against any shop
+
+      No returns for the month:
+        any grain: Chandor
+
+      Stock not checked before the count in stock.csv:
+        rice: Amba (2026-03-03)
+
+      Stock may be overstated, as open days between the count and the month have no return:
+        rice: Belur (3 days from 2026-02-26)
+
+      Copying may be missed, as the month has too few different figures that count:
+        rice: Amba, Belur
+
+      Uniformity not checked, as grain was issued on too few open days:
+        rice: Amba, Belur
+
+    """
+  expect records.review() == CommandResult { stdout: expected }
 }

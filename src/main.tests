@@ -48,6 +48,12 @@ test "bad input exits with 2, and gives no report" with scenarios {
     == refusal(`deliveries.csv row 2: shop should be listed in shops.csv, but is "B"`)
 }
 
+test "a weight that a spreadsheet has shortened is bad input" with scenarios {
+  records = Records { ..one_shop(), deliveries: "A,rice,2026-03-03,1E+3\n" }
+  problem = `kg should be a weight such as 412.5, in whole grams, but is "1E+3"`
+  expect records.review() == refusal("deliveries.csv row 2: {problem}")
+}
+
 test "a month in which no shop has filed is bad input, even with a count to judge" with scenarios {
   records = Records { ..one_shop(), counts: "A,rice,2026-03-01,200\nA,rice,2026-04-10,0\n" }
   expect records.review(month: "2026-04") == refusal("returns.csv has no returns for 2026-04")
