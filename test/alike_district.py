@@ -2,18 +2,16 @@
 """Runs the built program on honest districts whose shops often report the same figures.
 
 Such figures match all over the district. Nobody may be named for them, and they mustn't take much
-longer to check than varied ones, whatever --min-run is. Time is the processor's, so a busy machine doesn't add to it.
+longer to check than varied ones, whatever --min-run is.
 """
-import datetime
-import os
 import random
-import subprocess
 import sys
+
+from district import open_days, review, write_district
 
 SHOPS = int(sys.argv[1]) if len(sys.argv) > 1 else 500
 MOST_TIMES_SLOWER = 20  # The times are short, and vary by a factor of two from run to run.
-YEAR = [datetime.date(2026, 1, 1) + datetime.timedelta(days) for days in range(365)]
-OPEN = [day for day in YEAR if day.weekday() != 6]
+OPEN = open_days("2026-01-01", "2026-12-31")
 random.seed(1)
 
 
@@ -26,31 +24,16 @@ def usually(*quotas):
     return lambda: random.choice(quotas) if random.random() < 0.7 else varied()
 
 
-def write(name, header, rows):
-    with open(name, "w") as file:
-        file.write(header + "\n")
-        file.writelines(row + "\n" for row in rows)
-
-
 def seconds_with(min_run):
-    before = os.times().children_user
-    command = [os.environ["PROGRAM"], ".", "--month", "2026-12", "--min-run", str(min_run)]
-    run = subprocess.run(command, capture_output=True, text=True)
-    assert run.returncode == 0, run.stdout[:500] + run.stderr
-    return os.times().children_user - before
+    december = review("2026-12", "--min-run", str(min_run))
+    assert not december.named, december.named
+    return december.seconds
 
 
 def seconds_for(daily_kg):
-    returns = (f"S{number},rice,{day},{daily_kg()}" for day in OPEN for number in range(SHOPS))
-    write("returns.csv", "shop,grain,date,kg", returns)
+    write_district(SHOPS, ((f"S{number}", "rice", day, daily_kg()) for day in OPEN for number in range(SHOPS)))
     return max(seconds_with(min_run) for min_run in (3, 4, 5))
 
-
-write("shops.csv", "shop,open_days", (f"S{number},Mon-Sat" for number in range(SHOPS)))
-write("closures.csv", "shop,from,to", [])
-write("entitlements.csv", "grain,kg", ["rice,35"])
-write("stock.csv", "shop,grain,date,kg", [])
-write("deliveries.csv", "shop,grain,date,kg", [])
 
 usual = seconds_for(varied)
 times_slower = {name: round(seconds_for(daily_kg) / usual, 1) for name, daily_kg in {

@@ -5,15 +5,15 @@ It expects just those few to be named, and looks each cited pair of rows up in r
 adds a count for every week, and expects just two more. Last, it prints just the first shop's evidence.
 """
 import datetime
-import os
 import random
 import re
-import subprocess
 import sys
 
+from district import all_days, open_days, review, write, write_district
+
 SHOPS = int(sys.argv[1]) if len(sys.argv) > 1 else 2000
-YEAR = [datetime.date(2026, 1, 1) + datetime.timedelta(days) for days in range(365)]
-OPEN = [day for day in YEAR if day.weekday() != 6]
+YEAR = all_days("2026-01-01", "2026-12-31")
+OPEN = open_days("2026-01-01", "2026-12-31")
 DECEMBER = [day for day in OPEN if day.month == 12]
 random.seed(1)
 
@@ -27,12 +27,6 @@ def honest_kg(number, grain, day):
     if grain == "rice":
         return 35 * households
     return 5 * round(households * random.uniform(3.5, 5.5))
-
-
-def write(name, header, rows):
-    with open(name, "w") as file:
-        file.write(header + "\n")
-        file.writelines(",".join(map(str, row)) + "\n" for row in rows)
 
 
 registers = {
@@ -59,34 +53,22 @@ for key, days in registers.items():
         deliveries.append((*key, datetime.date(2026, month, 1 + delay), kg - lost))
 
 returns = [(*key, str(day), days[day]) for day in OPEN for key, days in registers.items()]
-write("shops.csv", "shop,open_days", ((f"S{number}", "Mon-Sat") for number in range(SHOPS)))
-write("closures.csv", "shop,from,to", [])
-write("entitlements.csv", "grain,kg,per", [
-    ("rice", 35, "household"), ("wheat", 35, "household"), ("wheat", 5, "person")])
-write("stock.csv", "shop,grain,date,kg", ((*key, YEAR[0], 0) for key in registers))
-write("deliveries.csv", "shop,grain,date,kg", deliveries)
-write("returns.csv", "shop,grain,date,kg", returns)
+write_district(
+    SHOPS, returns, stock=((*key, YEAR[0], 0) for key in registers), deliveries=deliveries,
+    entitlements=[("rice", 35, "household"), ("wheat", 35, "household"), ("wheat", 5, "person")])
 
-
-def review_december(*options):
-    command = [os.environ["PROGRAM"], ".", "--month", "2026-12", *options]
-    run = subprocess.run(command, capture_output=True, text=True)
-    assert run.returncode == 1, run.stderr
-    return run, dict(re.findall(r"^ +\d+  (S\d+) +(.+)$", run.stdout, re.M))
-
-
-run, named = review_december()
-assert named == {
+december = review("2026-12")
+assert december.named == {
     "S10": "copied run",
     "S11": "copied run",
     "S12": "copied run",
     "S13": "uniform figures",
     "S14": "issues ahead of a delivery",
     "S15": "issues exceed stock",
-}, named
-assert "by up to 35 kg" in run.stdout
+}, december.named
+assert "by up to 35 kg" in december.report
 
-pairs = re.findall(r"^ +(2026\S+) +(\d+) +([\d,]+)  (2026\S+) +(\d+)", run.stdout, re.M)
+pairs = re.findall(r"^ +(2026\S+) +(\d+) +([\d,]+)  (2026\S+) +(\d+)", december.report, re.M)
 assert len(pairs) >= len(DECEMBER) + 2 * 14, len(pairs)
 for date, row, kg, source_date, source_row in pairs:
     figure = int(kg.replace(",", ""))
@@ -108,14 +90,15 @@ for key, days in registers.items():
         kg += delivered.get((*key, day), 0) - days.get(day, 0)
 
 random.shuffle(counts)
-write("stock.csv", "shop,grain,date,kg", counts)
-run, with_counts = review_december()
-assert with_counts == named | {"S16": "grain missing at a count", "S17": "more grain than the book"}, with_counts
-assert "Counts that differ" not in run.stdout
+write("stock", counts)
+with_counts = review("2026-12")
+two_more = {"S16": "grain missing at a count", "S17": "more grain than the book"}
+assert with_counts.named == december.named | two_more, with_counts.named
+assert "Counts that differ" not in with_counts.report
 
 # S17 is past the cut, and its surplus is still given.
-cut, with_top = review_december("--top", "1")
-assert list(with_top.items()) == list(with_counts.items()), with_top
-assert re.findall(r"^\d+\. S\d+$", cut.stdout, re.M) == ["1. S16"]
-assert "Not shown in full: 7 more shops." in cut.stdout
-assert "- S17, wheat: The count on 2027-01-01 is 1,000 kg over the book." in cut.stdout
+with_top = review("2026-12", "--top", "1")
+assert list(with_top.named.items()) == list(with_counts.named.items()), with_top.named
+assert re.findall(r"^\d+\. S\d+$", with_top.report, re.M) == ["1. S16"]
+assert "Not shown in full: 7 more shops." in with_top.report
+assert "- S17, wheat: The count on 2027-01-01 is 1,000 kg over the book." in with_top.report

@@ -5,14 +5,12 @@ Each shop is at its limit for the first days of a month, and then tails off. Wha
 shops may be named in at most one review in ten. Of shops that copy a whole month, most have to be named,
 and the rest listed.
 """
-import datetime
-import os
 import random
 import re
-import subprocess
 
-DAYS = [datetime.date(2025, 10, 1) + datetime.timedelta(days) for days in range(182)]
-OPEN = [day for day in DAYS if day.weekday() != 6]
+from district import open_days, review, write_rice_shops
+
+OPEN = open_days("2025-10-01", "2026-03-31")
 REVIEWS = 20
 COPIERS = 50
 random.seed(1)
@@ -39,33 +37,17 @@ def honest_shop(limit):
     return kg
 
 
-def write(name, header, rows):
-    with open(name, "w") as file:
-        file.write(header + "\n")
-        file.writelines(row + "\n" for row in rows)
-
-
 def review_march(shops):
     """The numbers of the shops that are named, and of those where copying may be missed."""
-    dates = [str(day) for day in OPEN]
-    write("shops.csv", "shop,open_days", (f"S{number},Mon-Sat" for number in range(len(shops))))
-    write("returns.csv", "shop,grain,date,kg", (
-        f"S{number},rice,{date},{kg}" for number, shop in enumerate(shops) for date, kg in zip(dates, shop.values())))
-    run = subprocess.run([os.environ["PROGRAM"], ".", "--month", "2026-03"], capture_output=True, text=True)
-    named = re.findall(r"^ +\d+  S(\d+) ", run.stdout, re.M)
-    assert run.returncode == (1 if named else 0), run.stderr
-    missed = "".join(part for part in run.stdout.split("\n\n") if "Copying may be missed" in part)
-    return set(map(int, named)), set(map(int, re.findall(r"S(\d+)", missed)))
+    write_rice_shops(shops)
+    march = review("2026-03")
+    missed = "".join(part for part in march.report.split("\n\n") if "Copying may be missed" in part)
+    return {int(shop[1:]) for shop in march.named}, set(map(int, re.findall(r"S(\d+)", missed)))
 
 
 def days_of(month):
     return [day for day in OPEN if day.month == month]
 
-
-write("closures.csv", "shop,from,to", [])
-write("entitlements.csv", "grain,kg", ["rice,35"])
-write("stock.csv", "shop,grain,date,kg", [])
-write("deliveries.csv", "shop,grain,date,kg", [])
 
 faults = []
 for size, limits in [(600, [24]), (100, [24]), (30, [24]), (100, [18]), (100, [32]), (100, range(21, 29))]:
