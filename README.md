@@ -59,7 +59,7 @@ too. Dates are written as 2026-03-31, and weights in kilograms with up to three 
 - **Copied run.** Figures match the shop's own earlier ones or another shop's, in the same order or
   date by date. It takes 5 different figures (`--min-run`), and more if the shop has few possible
   totals or the district is large, where short runs match by chance. A stretch of days with the same
-  figure, as at a daily limit, weighs as just one day in that. If two shops' match within the month is
+  figure, as at a daily quota, weighs as just one day in that. If two shops' match within the month is
   enough to name either, both are named, each with its own rows, since either may hold the originals.
   But a shop isn't named if under `--min-run` different figures of that match count for it.
 - **Uniform figures.** The middle 80% of a shop's days, as a share of its median, spans less than a
@@ -118,11 +118,11 @@ so 625 kg is missing, where 123.2 kg is allowed. Amba's count is 12.5 kg under, 
   though the grain may really be missing.
 - Where every shop's month tails off steeply, honest shops can match by chance. When each day had a
   fifth fewer households than the last, about one simulated review in ten named a shop.
-- No rule can always tell shops with a daily limit from copies. Among 600 simulated shops that serve at
+- No rule can always tell shops with a daily quota from copies. Among 600 simulated shops that serve at
   most 24 households a day, fewer than one review in ten named an honest one. Of those that copied a
   whole month, about four in five were named. The rest were listed under "Copying may be missed", as were
-  a third of the honest ones. A copy of just the days at the limit and a few more may be neither named
-  nor listed. Shops that stay at their limit for longer, or are so small that they often repeat a
+  a third of the honest ones. A copy of just the days at the quota and a few more may be neither named
+  nor listed. Shops that stay at their quota for longer, or are so small that they often repeat a
   figure, are more often only listed.
 - Only exact copies are found. One that's doubled, raised by a ration or altered every few days is
   neither found nor listed.
@@ -217,7 +217,7 @@ review", at the end of the report.
   that tries every pair of starting days. That a match within the month names both shops is tested in
   the same way.
 - Not proved: that the estimate of chance is right. It's tested on simulated districts, including ones
-  whose shops reach a daily limit early in the month and then tail off.
+  whose shops reach a daily quota early in the month and then tail off.
 
 **Uniform figures**
 

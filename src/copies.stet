@@ -214,7 +214,7 @@ pub fn Search.can_check(self, subject: Size) -> Bool {
   fair = copy_rule.fair_figures(@registers[subject], page, @standard.thresholds)
   has_stretch = fair.chunks_by(day => day.grams).any(same => same.size > 1)
 
-  // A stretch at a daily limit weighs little, so much rests on the month's last days, which a copy
+  // A stretch at a daily quota weighs little, so much rests on the month's last days, which a copy
   // of February doesn't reach.
   @would_convince(subject, fair.filter(day => not has_stretch or day.date.day <= days_in_february))
 }

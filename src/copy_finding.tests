@@ -86,7 +86,7 @@ test "honest shops that serve at most 24 households a day aren't named" with sce
   expect Records { shops: shop_rows(shops), returns }.review().stdout == expected
 }
 
-test "a shop with a daily limit that copies a whole month is named, and every day counts"
+test "a shop with a daily quota that copies a whole month is named, and every day counts"
     with scenarios {
   page = at_35_kg("24 24 24 24 24 24 24 24 24 19 18 24 17 14 12 7 4 9 7 7 3 2 1 2")
   returns = return_rows("Amba", "2026-02-02", page) + return_rows("Amba", "2026-03-02", page)

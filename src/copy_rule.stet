@@ -73,7 +73,7 @@ pub fn judge(register: Register, recent: [Entry], run: [Pair], standard: Standar
 fn odds_of(counted: [Pair], fair: [Entry]) -> F64 {
   var odds = 1.0
   for at, pair in counted {
-    // A shop that's at its daily limit stays there, so a stretch of one figure weighs as one day.
+    // A shop that's at its daily quota stays there, so a stretch of one figure weighs as one day.
     if at > 0 and counted[at - 1].own.grams == pair.own.grams { continue }
 
     repeats =

@@ -2,9 +2,10 @@
 import unicode
 import unicode/wrapping
 import ./finding { Finding }
-import ./gaps { Gap, Reason }
+import ./limits { Limit, Reason }
 import ./ranking { Suspect }
 import ./review { Review }
+import ./thresholds { Thresholds }
 
 const page_width = 96
 
@@ -19,24 +20,24 @@ pub fn text(review: Review, top: Top? = none) -> Text {
   claim result.bytes.starts_with(opening + sections(ranked[..count]).bytes)
 
   // Nobody's limits are cut.
-  claim review.gaps.is_empty() or result.bytes.ends_with(gaps_text(review.gaps).bytes)
+  claim review.limits.is_empty() or result.bytes.ends_with(limits_text(review.limits).bytes)
 
   suspects = ranking.rank(review.findings)
   shown = suspects.first_items(top else suspects.size)
   rest = suspects[shown.size..]
   var out = "{heading(review, top)}\n{overview(suspects)}{sections(shown)}"
   if not rest.is_empty() { out.add("\n{not_shown(rest)}") }
-  if not review.gaps.is_empty() { out.add("\n{gaps_text(review.gaps)}") }
+  if not review.limits.is_empty() { out.add("\n{limits_text(review.limits)}") }
   out
 }
 
 fn heading(review: Review, top: Top?) -> Text {
-  limits = review.thresholds
+  Thresholds { round_batch, min_run, min_days, min_peers, allowance } = review.thresholds
   top_setting = if top is some(count) { " --top {count}" } else { "" }
   [
     "Ration returns for {review.month}",
     "{review.return_count.with_noun("return", "returns")} from {review.shop_count.with_noun("shop", "shops")}, up to {review.last_day}",
-    "Settings: --round-batch {limits.round_batch} --min-run {limits.min_run} --min-days {limits.min_days} --min-peers {limits.min_peers} --allowance {limits.allowance}{top_setting}\n",
+    "Settings: --round-batch {round_batch} --min-run {min_run} --min-days {min_days} --min-peers {min_peers} --allowance {allowance}{top_setting}\n",
   ].join("\n")
 }
 
@@ -94,10 +95,10 @@ fn finding_text(finding: Finding) -> Text {
   out
 }
 
-fn gaps_text(gaps: [Gap]) -> Text {
+fn limits_text(limits: [Limit]) -> Text {
   var out = "Limits of this review, which don't count against any shop\n"
   for reason in Reason.all {
-    by_grain = gaps.filter(gap => gap.reason == reason).group_by(gap => gap.grain)
+    by_grain = limits.filter(limit => limit.reason == reason).group_by(limit => limit.grain)
     if not by_grain.is_empty() { out.add("\n  {reason.heading}:\n") }
     for grain, same in by_grain {
       out.add(paragraph("    ", "{grain}: {same.map(subject).join(", ")}"))
@@ -107,8 +108,8 @@ fn gaps_text(gaps: [Gap]) -> Text {
   out
 }
 
-fn subject(gap: Gap) -> Text {
-  if gap.detail.is_empty() { gap.shop } else { "{gap.shop} ({gap.detail})" }
+fn subject(limit: Limit) -> Text {
+  if limit.detail.is_empty() { limit.shop } else { "{limit.shop} ({limit.detail})" }
 }
 
 // Wraps the text. The first line begins with `lead`, and the rest are indented as far.

@@ -56,7 +56,7 @@ test "--top takes only the later shops' sections out of the whole report" (
 ) {
   var review = review_with(drawn)
   order = ranking.rank(review.findings).map(suspect => suspect.shop)
-  review.gaps = Shop.all.map(shop => Gap { reason: :no_count, shop: shop.name, grain: "rice" })
+  review.limits = Shop.all.map(shop => Limit { reason: :no_count, shop: shop.name, grain: "rice" })
   for top in 1..=4 {
     whole = text(review).replace("--allowance 5\n", "--allowance 5 --top {top}\n")
     cut = text(review, top)
@@ -66,7 +66,7 @@ test "--top takes only the later shops' sections out of the whole report" (
     }
 
     (kept, _) = whole.cut_text("\n{top + 1}. {order[top]}\n")
-    (_, some(limits)) = whole.cut_text("\nLimits") else panic("there are gaps")
+    (_, some(limits)) = whole.cut_text("\nLimits") else panic("there are limits")
     expect cut.starts_with("{kept}\nNot shown in full: {order.size - top} more shop")
     expect cut.ends_with("\n\nLimits{limits}")
 
@@ -80,13 +80,13 @@ test "--top takes only the later shops' sections out of the whole report" (
   }
 }
 
-test "each gap is printed under its reason" {
+test "each limit is printed under its reason" {
   reason = each(Reason.all)
   var review = empty_review()
-  review.gaps = [
-    Gap { reason, shop: "A", grain: "rice" },
-    Gap { reason, shop: "B", grain: "wheat" },
-    Gap { reason, shop: "C", grain: "rice" },
+  review.limits = [
+    Limit { reason, shop: "A", grain: "rice" },
+    Limit { reason, shop: "B", grain: "wheat" },
+    Limit { reason, shop: "C", grain: "rice" },
   ]
   expect text(review).ends_with("any shop\n\n  {reason.heading}:\n    rice: A, C\n    wheat: B\n")
 }

@@ -6,7 +6,7 @@ import ./copy_finding
 import ./count_finding
 import ./district { District }
 import ./finding { Finding }
-import ./gaps { Gap }
+import ./limits { Limit }
 import ./register { Register }
 import ./stock
 import ./stock_finding
@@ -21,11 +21,11 @@ pub data Review {
   shop_count: Size,  // Of those that have returns in the month.
   last_day: Date,    // Of the month's returns, which may not all be in yet.
   findings: List<Finding> = [],
-  gaps: List<Gap> = [],
+  limits: List<Limit> = [],
 }
 
 // What the checks found in one register, and what they couldn't cover.
-data Checked { findings: List<Finding> = [], gaps: List<Gap> = [] }
+data Checked { findings: List<Finding> = [], limits: List<Limit> = [] }
 
 spec fn is_about(finding: Finding, register: Register) -> Bool {
   finding.shop == register.shop and finding.grain == register.grain
@@ -58,7 +58,7 @@ spec fn has_return_on(registers: [Register], date: Date) -> Bool {
 pub fn run(district: District, month: YearMonth, thresholds: Thresholds) -> Review? {
   claim (result is not none) == any register in district.registers { has_returns(register, month) }
 
-  // Each register has just the findings that its checks give, and all of their gaps.
+  // Each register has just the findings that its checks give, and all of their limits.
   claim if result is some(review) {
     every at, register in district.registers {
       spec checked = check(
@@ -68,7 +68,7 @@ pub fn run(district: District, month: YearMonth, thresholds: Thresholds) -> Revi
         review.last_day,
       )
       review.findings.filter(finding => is_about(finding, register)) == checked.findings
-        and every gap in checked.gaps { review.gaps.has(gap) }
+        and every limit in checked.limits { review.limits.has(limit) }
     }
   }
 
@@ -93,7 +93,7 @@ pub fn run(district: District, month: YearMonth, thresholds: Thresholds) -> Revi
   // A shop with no records at all is listed too.
   claim if result is some(review) {
     every shop in district.shops_without_records {
-      any gap in review.gaps { gap.reason == :no_returns and gap.shop == shop }
+      any limit in review.limits { limit.reason == :no_returns and limit.shop == shop }
     }
   }
 
@@ -108,14 +108,14 @@ pub fn run(district: District, month: YearMonth, thresholds: Thresholds) -> Revi
   parts = List.filled_by(district.registers.size, at => check(search, peers, at, last_day))
   proof joining_keeps_each_part(district.registers, parts)
   unrecorded = district.shops_without_records.map(shop => {
-    Gap { reason: :no_returns, shop, grain: "any grain" }
+    Limit { reason: :no_returns, shop, grain: "any grain" }
   })
 
-  all_gaps = parts.flat_map(part => part.gaps) + unrecorded
+  all_limits = parts.flat_map(part => part.limits) + unrecorded
 
-  // Without this step, the claim about gaps needs a long search.
+  // Without this step, the claim about limits needs a long search.
   prove every part in parts {
-    every gap in part.gaps { all_gaps.has(gap) }
+    every limit in part.limits { all_limits.has(limit) }
   }
 
   Review {
@@ -125,7 +125,7 @@ pub fn run(district: District, month: YearMonth, thresholds: Thresholds) -> Revi
     shop_count: Set.of(active).size,
     last_day,
     findings: parts.flat_map(part => part.findings),
-    gaps: all_gaps,
+    limits: all_limits,
   }
 }
 
@@ -166,7 +166,7 @@ proof fn joining_keeps_each_part(registers: [Register], parts: [Checked]) {
   }
 
   claim every part in parts {
-    every gap in part.gaps { parts.flat_map(each => each.gaps).has(gap) }
+    every limit in part.limits { parts.flat_map(each => each.limits).has(limit) }
   }
 
   if parts.size > 0 { joining_keeps_each_part(registers, parts[..parts.size - 1]) }
@@ -183,8 +183,8 @@ fn check(search: copies.Search, peers: [Peer], at: Size, last_day: Date) -> Chec
 
   // A shop that has nothing earlier to be compared with never passes as checked for copying.
   claim if has_returns(own, month) and not has_earlier_figures(own, month) {
-    any gap in result.gaps {
-      gap.reason is :too_few_figures | :no_earlier_month and gaps.is_about(gap, own)
+    any limit in result.limits {
+      limit.reason is :too_few_figures | :no_earlier_month and limits.is_about(limit, own)
     }
   }
 
@@ -193,22 +193,22 @@ fn check(search: copies.Search, peers: [Peer], at: Size, last_day: Date) -> Chec
     spec second = check_copies(search, at)
     spec third = check_uniformity(own, peers, month, thresholds)
     result.findings == counted.findings + first.findings + second.findings + third.findings
-      and result.gaps
-        == counted.gaps
-          + gaps.in_returns(own, month, last_day)
-          + first.gaps
-          + second.gaps
-          + third.gaps
+      and result.limits
+        == counted.limits
+          + limits.in_returns(own, month, last_day)
+          + first.limits
+          + second.limits
+          + third.limits
   } else {
     result.findings == counted.findings
-      and result.gaps == counted.gaps + [gaps.of(own, :no_returns)]
+      and result.limits == counted.limits + [limits.of(own, :no_returns)]
   }
 
   register = search.registers[at]
   standard = search.standard
   of_counts = check_counts(register, standard.month, standard.thresholds.allowance)
   if register.returns_in(standard.month).is_empty() {
-    return Checked { ..of_counts, gaps: of_counts.gaps + [gaps.of(register, :no_returns)] }
+    return Checked { ..of_counts, limits: of_counts.limits + [limits.of(register, :no_returns)] }
   }
 
   of_stock = check_stock(register, standard.month)
@@ -216,11 +216,11 @@ fn check(search: copies.Search, peers: [Peer], at: Size, last_day: Date) -> Chec
   of_spread = check_uniformity(register, peers, standard.month, standard.thresholds)
   Checked {
     findings: of_counts.findings + of_stock.findings + of_copies.findings + of_spread.findings,
-    gaps: of_counts.gaps
-      + gaps.in_returns(register, standard.month, last_day)
-      + of_stock.gaps
-      + of_copies.gaps
-      + of_spread.gaps,
+    limits: of_counts.limits
+      + limits.in_returns(register, standard.month, last_day)
+      + of_stock.limits
+      + of_copies.limits
+      + of_spread.limits,
   }
 }
 
@@ -228,29 +228,30 @@ fn check_counts(register: Register, month: YearMonth, rate: book.Rate) -> Checke
   spec judged = book.comparisons(register, month, rate).map(it => check_count(register, it))
   claim are_fair(result.findings, register, month)
   claim result.findings == judged.flat_map(part => part.findings)
-  claim result.gaps == judged.flat_map(part => part.gaps)
+  claim result.limits == judged.flat_map(part => part.limits)
 
   parts = book.comparisons(register, month, rate).map(it => check_count(register, it))
   Checked {
     findings: parts.flat_map(part => part.findings),
-    gaps: parts.flat_map(part => part.gaps),
+    limits: parts.flat_map(part => part.limits),
   }
 }
 
 fn check_count(register: Register, comparison: Comparison) -> Checked {
   // A difference is reported just once, and an exact match isn't mentioned.
-  claim result.findings.size + result.gaps.size == if comparison.verdict == :exact { 0 } else { 1 }
+  claim result.findings.size + result.limits.size
+    == if comparison.verdict == :exact { 0 } else { 1 }
   claim (result.findings.size == 1) == (comparison.verdict is :missing | :surplus)
   claim every finding in result.findings { finding == count_finding.describe(register, comparison) }
-  claim every gap in result.gaps {
-    gaps.is_about(gap, register) and gap.detail == count_finding.detail(comparison)
+  claim every limit in result.limits {
+    limits.is_about(limit, register) and limit.detail == count_finding.detail(comparison)
   }
 
   detail = count_finding.detail(comparison)
   match comparison.verdict {
     :exact => Checked {}
-    :within_allowance => Checked { gaps: [gaps.of(register, :within_allowance, detail)] }
-    :may_be_unfiled => Checked { gaps: [gaps.of(register, :may_be_unfiled, detail)] }
+    :within_allowance => Checked { limits: [limits.of(register, :within_allowance, detail)] }
+    :may_be_unfiled => Checked { limits: [limits.of(register, :may_be_unfiled, detail)] }
     :missing | :surplus => Checked { findings: [count_finding.describe(register, comparison)] }
   }
 }
@@ -259,20 +260,20 @@ fn check_stock(register: Register, month: YearMonth) -> Checked {
   claim are_fair(result.findings, register, month)
   claim result.findings == shortfalls(register, month)
 
-  // Every return of the month is checked, or a gap says why not.
+  // Every return of the month is checked, or a limit says why not.
   claim every day in register.returns {
     if day.date.year_month() == month and register.count_for(day.date) is none {
-      any gap in result.gaps {
-        gap.reason is :no_count | :late_count and gaps.is_about(gap, register)
+      any limit in result.limits {
+        limit.reason is :no_count | :late_count and limits.is_about(limit, register)
       }
     }
   }
 
-  claim every gap in result.gaps { gaps.is_about(gap, register) }
+  claim every limit in result.limits { limits.is_about(limit, register) }
 
   // Stock is passed as fully checked just when it rests on a count and a return for every open day
   // from then until the month.
-  claim result.gaps.is_empty()
+  claim result.limits.is_empty()
     == (register.counts.first() is some(earliest)
       and not register.returns.any(
         day => day.date.year_month() == month and day.date < earliest.date
@@ -283,10 +284,11 @@ fn check_stock(register: Register, month: YearMonth) -> Checked {
         }
       }))
 
-  earliest = register.counts.first() else return Checked { gaps: [gaps.of(register, :no_count)] }
+  earliest = register.counts.first()
+    else return Checked { limits: [limits.of(register, :no_count)] }
   var checked = Checked { findings: shortfalls(register, month) }
   if register.returns_in(month).any(day => day.date < earliest.date) {
-    checked.gaps.push(gaps.of(register, :late_count, "{earliest.date}"))
+    checked.limits.push(limits.of(register, :late_count, "{earliest.date}"))
   }
 
   // Whatever was issued on these days is still in stock on paper, and can hide a shortfall.
@@ -295,7 +297,7 @@ fn check_stock(register: Register, month: YearMonth) -> Checked {
     register.missing_days(opening.date, month.first_day()).filter(date => date < month.first_day())
   if missing.first() is some(first) {
     detail = "{missing.size.with_noun("day", "days")} from {first}"
-    checked.gaps.push(gaps.of(register, :missing_since_count, detail))
+    checked.limits.push(limits.of(register, :missing_since_count, detail))
   }
 
   checked
@@ -337,23 +339,23 @@ fn check_copies(search: copies.Search, at: Size) -> Checked {
   }
 
   claim if not search.can_check(at) {
-    result.gaps == [gaps.of(own, :too_few_figures)]
+    result.limits == [limits.of(own, :too_few_figures)]
   } else if has_earlier_figures(own, search.standard.month) {
-    result.gaps.is_empty()
+    result.limits.is_empty()
   } else {
-    result.gaps == [gaps.of(own, :no_earlier_month)]
+    result.limits == [limits.of(own, :no_earlier_month)]
   }
 
   register = search.registers[at]
   findings = search.copies_in(at).map(copied => copy_finding.describe(register, copied))
   if not search.can_check(at) {
-    return Checked { findings, gaps: [gaps.of(register, :too_few_figures)] }
+    return Checked { findings, limits: [limits.of(register, :too_few_figures)] }
   }
 
   if not register.returns.any(
     day => day.date < search.standard.month.first_day() and day.grams > 0
   ) {
-    return Checked { findings, gaps: [gaps.of(register, :no_earlier_month)] }
+    return Checked { findings, limits: [limits.of(register, :no_earlier_month)] }
   }
 
   Checked { findings }
@@ -375,17 +377,17 @@ fn check_uniformity(
   }
 
   claim match outcome {
-    :usual | :uniform(_) => result.gaps.is_empty()
-    :too_few_days => result.gaps == [gaps.of(register, :too_few_days)]
-    :too_few_ordinary => result.gaps == [gaps.of(register, :too_few_ordinary)]
-    :too_few_peers => result.gaps == [gaps.of(register, :too_few_peers)]
+    :usual | :uniform(_) => result.limits.is_empty()
+    :too_few_days => result.limits == [limits.of(register, :too_few_days)]
+    :too_few_ordinary => result.limits == [limits.of(register, :too_few_ordinary)]
+    :too_few_peers => result.limits == [limits.of(register, :too_few_peers)]
   }
 
   match uniformity.assess(register, peers, month, thresholds) {
     :usual => Checked {}
     :uniform(warning) => Checked { findings: [uniformity_finding.describe(register, warning)] }
-    :too_few_days => Checked { gaps: [gaps.of(register, :too_few_days)] }
-    :too_few_ordinary => Checked { gaps: [gaps.of(register, :too_few_ordinary)] }
-    :too_few_peers => Checked { gaps: [gaps.of(register, :too_few_peers)] }
+    :too_few_days => Checked { limits: [limits.of(register, :too_few_days)] }
+    :too_few_ordinary => Checked { limits: [limits.of(register, :too_few_ordinary)] }
+    :too_few_peers => Checked { limits: [limits.of(register, :too_few_peers)] }
   }
 }

@@ -2,7 +2,7 @@
 import server/scenarios { CommandResult }
 import ./helpers { Records, every_day, one_shop, return_rows, says, shop_rows }
 
-test "gaps in the records are listed, and count against nobody" with scenarios {
+test "what the records leave unchecked is listed, and counts against nobody" with scenarios {
   records = Records {
     shops: shop_rows(["A"]) + shop_rows(["B"], every_day) + shop_rows(["C", "D"], "Mon"),
     closures: "A,2026-03-05,2026-03-10\n",

@@ -1,4 +1,4 @@
-// What the checks couldn't cover. None of it counts against a shop.
+// The limits of a review: what its checks couldn't cover, or let pass. None counts against a shop.
 import time { Date, YearMonth }
 import ./finding { cite }
 import ./register { Register }
@@ -19,27 +19,27 @@ pub table Reason      | heading: Str {
   too_few_peers       | "Uniformity not checked, as there are too few similar shops"
 }
 
-pub data Gap { reason: Reason, shop: Text, grain: Text, detail: Text = "" }
+pub data Limit { reason: Reason, shop: Text, grain: Text, detail: Text = "" }
 
-pub spec fn is_about(gap: Gap, register: Register) -> Bool {
-  gap.shop == register.shop and gap.grain == register.grain
+pub spec fn is_about(limit: Limit, register: Register) -> Bool {
+  limit.shop == register.shop and limit.grain == register.grain
 }
 
-pub fn of(register: Register, reason: Reason, detail: Str = "") -> Gap {
+pub fn of(register: Register, reason: Reason, detail: Str = "") -> Limit {
   claim result.reason == reason, is_about(result, register)
 
-  Gap { reason, shop: register.shop, grain: register.grain, detail }
+  Limit { reason, shop: register.shop, grain: register.grain, detail }
 }
 
 // Where a register's returns and its calendar disagree, up to `last_day` of the month.
-pub fn in_returns(register: Register, month: YearMonth, last_day: Date) -> List<Gap> {
-  claim every gap in result { is_about(gap, register) }
-  claim result.any(gap => gap.reason == :missing_days)
+pub fn in_returns(register: Register, month: YearMonth, last_day: Date) -> List<Limit> {
+  claim every limit in result { is_about(limit, register) }
+  claim result.any(limit => limit.reason == :missing_days)
     == any date in month.first_day().through(last_day) {
       register.calendar.is_open(date) and not register.returns.any(day => day.date == date)
     }
 
-  claim result.any(gap => gap.reason == :issued_while_closed)
+  claim result.any(limit => limit.reason == :issued_while_closed)
     == any day in register.returns_in(month) {
       day.grams > 0 and not register.calendar.is_open(day.date)
     }
@@ -54,14 +54,14 @@ pub fn in_returns(register: Register, month: YearMonth, last_day: Date) -> List<
   while_closed = register.returns_in(month)
     .filter(day => day.grams > 0 and not register.calendar.is_open(day.date))
 
-  var gaps = List<Gap>()
+  var limits = List<Limit>()
   if not missing.is_empty() {
-    gaps.push(of(register, :missing_days, missing.size.with_noun("day", "days")))
+    limits.push(of(register, :missing_days, missing.size.with_noun("day", "days")))
   }
 
   if not while_closed.is_empty() {
-    gaps.push(of(register, :issued_while_closed, cite(:returns, while_closed)))
+    limits.push(of(register, :issued_while_closed, cite(:returns, while_closed)))
   }
 
-  gaps
+  limits
 }

@@ -1,7 +1,7 @@
 #!/usr/bin/env python3
 """Runs the built program on districts whose shops serve only so many households a day.
 
-Each shop is at its limit for the first days of a month, and then tails off. Whatever the limit, honest
+Each shop is at its quota for the first days of a month, and then tails off. Whatever the quota, honest
 shops may be named in at most one review in ten. Of shops that copy a whole month, most have to be named,
 and the rest listed.
 """
@@ -27,11 +27,11 @@ def a_fifth_of(households):
     return count
 
 
-def honest_shop(limit):
+def honest_shop(quota):
     households = random.randint(300, 450)
     left, kg = {day.month: households for day in OPEN}, {}
     for day in OPEN:
-        served = min(limit, a_fifth_of(left[day.month]))
+        served = min(quota, a_fifth_of(left[day.month]))
         left[day.month] -= served
         kg[day] = 35 * served
     return kg
@@ -50,11 +50,11 @@ def days_of(month):
 
 
 faults = []
-for size, limits in [(600, [24]), (100, [24]), (30, [24]), (100, [18]), (100, [32]), (100, range(21, 29))]:
-    districts = ([honest_shop(random.choice(limits)) for _ in range(size)] for _ in range(REVIEWS))
+for size, quotas in [(600, [24]), (100, [24]), (30, [24]), (100, [18]), (100, [32]), (100, range(21, 29))]:
+    districts = ([honest_shop(random.choice(quotas)) for _ in range(size)] for _ in range(REVIEWS))
     wrong = sum(bool(review_march(shops)[0]) for shops in districts)
     if wrong > REVIEWS / 10:
-        faults.append(f"{size} honest shops with limits of {list(limits)}: {wrong} of {REVIEWS} reviews named one")
+        faults.append(f"{size} honest shops with quotas of {list(quotas)}: {wrong} of {REVIEWS} reviews named one")
 
 # February is two open days shorter than March, so its copiers end with two figures of their own.
 for month, shops_apart in [(1, 0), (1, COPIERS), (2, 0), (2, COPIERS), (3, COPIERS)]:
