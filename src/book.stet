@@ -88,7 +88,7 @@ fn compare(register: Register, previous: Entry, count: Entry, rate: Rate) -> Com
   claim result.issued == weight_between(register.returns, previous, count)
   claim result.book == previous.grams + result.delivered - result.issued
   claim 0 <= (previous.grams + result.delivered) * rate - result.allowance * 1000 < 1000
-  claim result.unfiled_days == register.missing_days(previous.date, day_before(count)).size
+  claim result.unfiled_days == register.unfiled_days(previous.date, day_before(count)).size
 
   claim (result.verdict == :exact) == (count.grams == result.book)
   claim (result.verdict == :surplus) == (count.grams > result.book + result.allowance)
@@ -111,7 +111,7 @@ fn compare(register: Register, previous: Entry, count: Entry, rate: Rate) -> Com
   issued = stock.total(register.returns, previous.date, last_day)
   book = previous.grams + delivered - issued
   allowance = (previous.grams + delivered) * rate / 1000
-  unfiled_days = register.missing_days(previous.date, last_day).size
+  unfiled_days = register.unfiled_days(previous.date, last_day).size
   loss = book - count.grams
   verdict: Verdict = if loss == 0 {
     :exact

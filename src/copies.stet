@@ -312,7 +312,7 @@ fn Search.propose(self, subject: Size) -> Proposals {
   proposals
 }
 
-// Proposes each stretch of the shop's figures that appears elsewhere in the same order.
+// Proposes each run of the shop's figures that appears elsewhere in the same order.
 fn Search.propose_in_order(self, subject: Size, edit proposals: Proposals) {
   proved require subject < @registers.size, are_real(@registers, subject, proposals)
   claim are_real(@registers, subject, proposals)
@@ -384,7 +384,7 @@ fn Search.places_of_window(self, grams: [Grams], at: Size) -> [Place] {
   @windows.get(grams[at..at + @window]) else panic("every recent window is indexed")
 }
 
-// Proposes each stretch of the month that repeats another month's page date by date. That isn't in
+// Proposes each run of the month that repeats another month's page date by date. That isn't in
 // the same order if the two pages have different closed days, which are passed over here.
 fn Search.propose_by_date(self, subject: Size, edit proposals: Proposals) {
   proved require subject < @registers.size, are_real(@registers, subject, proposals)

@@ -1,9 +1,8 @@
 // Puts a count's difference from the book into words, with the arithmetic behind it.
 import ./book { Comparison }
-import ./finding { Finding, cite }
+import ./finding { Finding, cite, cite_if_any }
 import ./grams { kg }
 import ./register { Entry, Register }
-import ./sheet { Sheet }
 
 pub fn describe(register: Register, comparison: Comparison) -> Finding {
   require comparison.verdict is :missing | :surplus
@@ -14,6 +13,8 @@ pub fn describe(register: Register, comparison: Comparison) -> Finding {
     == if result.kind == :missing { comparison.book - comparison.count.grams } else { 0 }
 
   is_missing = comparison.verdict == :missing
+  deliveries = in_book(register.deliveries, comparison)
+  returns = in_book(register.returns, comparison)
   Finding {
     shop: register.shop,
     grain: register.grain,
@@ -25,8 +26,8 @@ pub fn describe(register: Register, comparison: Comparison) -> Finding {
     cells: [
       ["Item", "Weight, kg", "Rows"],
       count_row(comparison.previous),
-      ["Delivered", kg(comparison.delivered), source(:deliveries, register.deliveries, comparison)],
-      ["Issued", kg(comparison.issued), source(:returns, register.returns, comparison)],
+      ["Delivered", kg(comparison.delivered), cite_if_any(:deliveries, deliveries) else ""],
+      ["Issued", kg(comparison.issued), cite_if_any(:returns, returns) else ""],
       ["Book", kg(comparison.book), ""],
       count_row(comparison.count),
     ],
@@ -52,9 +53,9 @@ fn count_row(count: Entry) -> List<Text> {
   ["Count on {count.date}", kg(count.grams), cite(:stock, [count])]
 }
 
-fn source(sheet: Sheet, entries: [Entry], comparison: Comparison) -> Text {
-  between = entries.filter(entry => comparison.previous.date <= entry.date < comparison.count.date)
-  if between.is_empty() { "" } else { cite(sheet, between) }
+// The entries that went into the book.
+fn in_book(entries: [Entry], comparison: Comparison) -> List<Entry> {
+  entries.filter(entry => comparison.previous.date <= entry.date < comparison.count.date)
 }
 
 fn explain_loss(unfiled_days: Size) -> List<Text> {

@@ -187,7 +187,7 @@ test "a book may be below zero, and its surplus comes after each count's short d
   expect records.review().stdout == expected
 }
 
-test "missing returns may explain a loss, but never a surplus" with scenarios {
+test "unfiled days may explain a loss, but never a surplus" with scenarios {
   closures = ",2026-03-05,2026-03-05"
   counts = """
     Amba,rice,2026-03-02,2000

@@ -29,14 +29,15 @@ pub type District {
       and is_permutation(register.returns, entries(@rows, :returns, key))
   }
 
-type Book = stock | deliveries | returns
+// The sheets whose rows are entries.
+type EntrySheet = stock | deliveries | returns
 
 // A row as it was read. Its key is its shop and grain, as shops.csv and entitlements.csv spell
 // them.
-data Row { book: Book, key: (Text, Text), entry: Entry }
+data Row { sheet: EntrySheet, key: (Text, Text), entry: Entry }
 
-spec fn entries(rows: [Row], book: Book, key: (Text, Text)) -> [Entry] {
-  rows.filter(row => row.book == book and row.key == key).map(row => row.entry)
+spec fn entries(rows: [Row], sheet: EntrySheet, key: (Text, Text)) -> [Entry] {
+  rows.filter(row => row.sheet == sheet and row.key == key).map(row => row.entry)
 }
 
 type Shop { name: Text, group: Text, calendar: Calendar, row: Size }
@@ -128,12 +129,12 @@ fn Loader.add_closure(edit self, row: csv.Reader) {
   for key in keys { @shops[key].calendar.closures.push(Closure { first, last }) }
 }
 
-fn Loader.add_entry(edit self, book: Book, row: csv.Reader) {
+fn Loader.add_entry(edit self, sheet: EntrySheet, row: csv.Reader) {
   // A good row is logged once, with what its cells say.
   claim if succeeds {
     spec logged = @rows[@rows.size - 1]
     @rows == old @rows + [logged]
-      and logged.book == book
+      and logged.sheet == sheet
       and logged.key.0 == @shops[name_key(cell(row, "shop"))].name
       and logged.key.1 == @grains[name_key(cell(row, "grain"))].name
       and logged.entry.date == Date.parse(cell(row, "date"))
@@ -150,7 +151,7 @@ fn Loader.add_entry(edit self, book: Book, row: csv.Reader) {
   }
 
   key = @open_draft(row)
-  @file(Row { book, key, entry: entry(row) })
+  @file(Row { sheet, key, entry: entry(row) })
 }
 
 fn Loader.file(edit self, row: Row) {
@@ -159,7 +160,7 @@ fn Loader.file(edit self, row: Row) {
   claim identical(@shops, old @shops), identical(@grains, old @grains)
 
   edit draft = @drafts[row.key]
-  match row.book {
+  match row.sheet {
     :stock => draft.counts.push(row.entry)
     :deliveries => draft.deliveries.push(row.entry)
     :returns => draft.returns.push(row.entry)
@@ -251,7 +252,7 @@ fn Draft.finish(self) -> Register {
   Register { ..@register, counts, deliveries, returns }
 }
 
-fn repeated_dates(source: Sheet, noun: Str, days: [Entry]) -> List<Text> {
+fn repeated_dates(sheet: Sheet, noun: Str, days: [Entry]) -> List<Text> {
   claim result.is_empty() == days.all_distinct(day => day.date)
 
   var problems = List<Text>(), first_rows = Map<Date, Size>()
@@ -262,7 +263,7 @@ fn repeated_dates(source: Sheet, noun: Str, days: [Entry]) -> List<Text> {
 
     if first_rows.get(day.date) is some(first) {
       message = "row {first} already has a {noun} for this shop, grain and date"
-      problems.push("{source.file} row {day.row}: {message}")
+      problems.push("{sheet.file} row {day.row}: {message}")
     } else {
       first_rows[day.date] = day.row
     }

@@ -45,3 +45,7 @@ pub fn cite(sheet: Sheet, entries: [Entry]) -> Text {
 
   "{sheet.file} {if rows.size == 1 { "row" } else { "rows" }} {ranges.join(", ")}"
 }
+
+pub fn cite_if_any(sheet: Sheet, entries: [Entry]) -> Text? {
+  if entries.is_empty() { none } else { cite(sheet, entries) }
+}

@@ -5,11 +5,11 @@ import ./register { Register }
 
 pub table Reason      | heading: Str {
   no_returns          | "No returns for the month"
-  missing_days        | "Open days with no return, taken as nothing issued"
+  unfiled_days        | "Open days with no return, taken as nothing issued"
   issued_while_closed | "Issues on closed days, counted toward stock only"
   no_count            | "Stock not checked, as there's no count in stock.csv"
   late_count          | "Stock not checked before the count in stock.csv"
-  missing_since_count | "Stock may be overstated, as open days between the count and the month have no return"
+  unfiled_since_count | "Stock may be overstated, as open days between the count and the month have no return"
   within_allowance    | "Counts that differ from the book by no more than the allowance"
   may_be_unfiled      | "Counts under the book, which open days with no return may explain"
   too_few_figures     | "Copying may be missed, as the month has too few different figures that count"
@@ -34,7 +34,7 @@ pub fn of(register: Register, reason: Reason, detail: Str = "") -> Limit {
 // Where a register's returns and its calendar disagree, up to `last_day` of the month.
 pub fn in_returns(register: Register, month: YearMonth, last_day: Date) -> List<Limit> {
   claim every limit in result { is_about(limit, register) }
-  claim result.any(limit => limit.reason == :missing_days)
+  claim result.any(limit => limit.reason == :unfiled_days)
     == any date in month.first_day().through(last_day) {
       register.calendar.is_open(date) and not register.returns.any(day => day.date == date)
     }
@@ -44,19 +44,19 @@ pub fn in_returns(register: Register, month: YearMonth, last_day: Date) -> List<
       day.grams > 0 and not register.calendar.is_open(day.date)
     }
 
-  missing = register.missing_days(month.first_day(), last_day)
+  unfiled = register.unfiled_days(month.first_day(), last_day)
 
-  // Without this step, the claim about missing days needs a long search.
-  prove if not missing.is_empty() {
-    missing.has(missing[0]) and month.first_day().through(last_day).has(missing[0])
+  // Without this step, the claim about unfiled days needs a long search.
+  prove if not unfiled.is_empty() {
+    unfiled.has(unfiled[0]) and month.first_day().through(last_day).has(unfiled[0])
   }
 
   while_closed = register.returns_in(month)
     .filter(day => day.grams > 0 and not register.calendar.is_open(day.date))
 
   var limits = List<Limit>()
-  if not missing.is_empty() {
-    limits.push(of(register, :missing_days, missing.size.with_noun("day", "days")))
+  if not unfiled.is_empty() {
+    limits.push(of(register, :unfiled_days, unfiled.size.with_noun("day", "days")))
   }
 
   if not while_closed.is_empty() {

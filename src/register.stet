@@ -46,7 +46,7 @@ pub fn Register.count_for(self, day: Date) -> Entry? {
 }
 
 // The open days from one date through another that have no return.
-pub fn Register.missing_days(self, first: Date, last: Date) -> List<Date> {
+pub fn Register.unfiled_days(self, first: Date, last: Date) -> List<Date> {
   claim every date: Date {
     result.has(date)
       == (first <= date <= last

@@ -78,7 +78,7 @@ pub fn run(district: District, month: YearMonth, thresholds: Thresholds) -> Revi
     }
   }
 
-  // No return of the month is later than the day up to which missing ones are looked for.
+  // No return of the month is later than the day up to which unfiled days are looked for.
   claim if result is some(review) {
     review.last_day.year_month() == month and every register in district.registers {
       every day in register.returns {
@@ -87,7 +87,7 @@ pub fn run(district: District, month: YearMonth, thresholds: Thresholds) -> Revi
     }
   }
 
-  // Some shop has filed on that day, so days that are still to come aren't called missing.
+  // Some shop has filed on that day, so days that are still to come aren't called unfiled.
   claim if result is some(review) { has_return_on(district.registers, review.last_day) }
 
   // A shop with no records at all is listed too.
@@ -293,11 +293,11 @@ fn check_stock(register: Register, month: YearMonth) -> Checked {
 
   // Whatever was issued on these days is still in stock on paper, and can hide a shortfall.
   opening = register.count_for(month.first_day()) else return checked
-  missing =
-    register.missing_days(opening.date, month.first_day()).filter(date => date < month.first_day())
-  if missing.first() is some(first) {
-    detail = "{missing.size.with_noun("day", "days")} from {first}"
-    checked.limits.push(limits.of(register, :missing_since_count, detail))
+  unfiled =
+    register.unfiled_days(opening.date, month.first_day()).filter(date => date < month.first_day())
+  if unfiled.first() is some(first) {
+    detail = "{unfiled.size.with_noun("day", "days")} from {first}"
+    checked.limits.push(limits.of(register, :unfiled_since_count, detail))
   }
 
   checked

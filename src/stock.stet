@@ -78,7 +78,7 @@ pub proof fn no_gram_is_lost(register: Register, count: Entry, day: Date, later:
       - register.returns.sum(entry => if day < entry.date <= later { entry.grams } else { 0 })
 }
 
-// Entering a delivery that was missing never gives a shop a new short day.
+// Entering a delivery that went unrecorded never gives a shop a new short day.
 pub proof fn a_delivery_never_hurts(
   before: Register,
   after: Register,

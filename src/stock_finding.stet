@@ -1,6 +1,6 @@
 // Puts a shop's short days into words, with the arithmetic behind them.
 import time { Date }
-import ./finding { Finding, cite }
+import ./finding { Finding, cite_if_any }
 import ./grams { kg }
 import ./register { Entry, Register }
 import ./sheet { Sheet }
@@ -35,7 +35,7 @@ pub fn describe(register: Register, count: Entry, short: [Entry]) -> Finding {
     summary: summary.join(" "),
     cells: ledger(register, count, first, last),
     explanations: [
-      if late.is_empty() { missing_delivery(register, last) } else { late_delivery(late) },
+      if late.is_empty() { unrecorded_delivery(register, last) } else { late_delivery(late) },
       "Grain lent by another shop may not have been recorded as a delivery.",
       "The count may be too low, or a return may have been mistyped.",
     ],
@@ -48,15 +48,16 @@ fn brought_forward(register: Register, count: Entry, day: Date) -> Text {
   delivered = stock.total(deliveries, count.date, day)
   issued = stock.total(returns, count.date, day)
   [
-    "The count on {count.date} was {kg(count.grams)} kg{source(:stock, [count])}.",
-    "From then until {day} began, {kg(delivered)} kg came in{source(:deliveries, deliveries)}",
-    "and {kg(issued)} kg went out{source(:returns, returns)},",
+    "The count on {count.date} was {kg(count.grams)} kg{aside(:stock, [count])}.",
+    "From then until {day} began, {kg(delivered)} kg came in{aside(:deliveries, deliveries)}",
+    "and {kg(issued)} kg went out{aside(:returns, returns)},",
     "leaving {kg(count.grams + delivered - issued)} kg.",
   ].join(" ")
 }
 
-fn source(sheet: Sheet, entries: [Entry]) -> Text {
-  if entries.is_empty() { "" } else { " ({cite(sheet, entries)})" }
+// The rows of these entries, if there are any, to follow their weight in a sentence.
+fn aside(sheet: Sheet, entries: [Entry]) -> Text {
+  cite_if_any(sheet, entries).map(rows => " ({rows})") else ""
 }
 
 fn ledger(register: Register, count: Entry, first: Date, last: Date) -> List<List<Text>> {
@@ -64,17 +65,16 @@ fn ledger(register: Register, count: Entry, first: Date, last: Date) -> List<Lis
   for day in first.through(last) {
     deliveries = register.deliveries.filter(entry => entry.date == day)
     returns = register.returns.filter(entry => entry.date == day and entry.grams > 0)
-    var sources = List<Text>()
-    if not deliveries.is_empty() { sources.push(cite(:deliveries, deliveries)) }
-    if not returns.is_empty() { sources.push(cite(:returns, returns)) }
-    if sources.is_empty() { continue }
+    cited =
+      [cite_if_any(:deliveries, deliveries), cite_if_any(:returns, returns)].filter_map(it => it)
+    if cited.is_empty() { continue }
 
     cells.push([
       "{day}",
       kg(stock.total(deliveries, day, day)),
       kg(stock.total(returns, day, day)),
       kg(stock.closing(register, count, day)),
-      sources.join(", "),
+      cited.join(", "),
     ])
   }
 
@@ -86,7 +86,7 @@ fn late_delivery(deliveries: [Entry]) -> Text {
     + "arrived up to {stock.late_entry_days} days sooner: {deliveries.map(delivery_text).join("; ")}."
 }
 
-fn missing_delivery(register: Register, last: Date) -> Text {
+fn unrecorded_delivery(register: Register, last: Date) -> Text {
   next = match register.deliveries.first_where(delivery => delivery.date > last) {
     some(delivery) => "The next on record is {delivery_text(delivery)}."
     none => "None is on record after {last}."
@@ -96,5 +96,5 @@ fn missing_delivery(register: Register, last: Date) -> Text {
 }
 
 fn delivery_text(delivery: Entry) -> Text {
-  "{kg(delivery.grams)} kg dated {delivery.date}{source(:deliveries, [delivery])}"
+  "{kg(delivery.grams)} kg dated {delivery.date}{aside(:deliveries, [delivery])}"
 }

@@ -1,5 +1,6 @@
 // What the report says of days on which issues exceed stock.
 import server/scenarios
+import ./finding { cite }
 import ./helpers { Records, date, march, one_shop, says, shop_rows }
 
 // What a day had: its deliveries, and its return if it has one.
@@ -35,7 +36,7 @@ test "a shortfall's figures and rows agree with a ledger kept day by day" (
     }
 
     if short.is_empty() {
-      brought = "{source(:returns, register.returns[1..])}, leaving {kg(balance)} kg."
+      brought = "{aside(:returns, register.returns[1..])}, leaving {kg(balance)} kg."
     }
 
     (weight_in, weight_out) = (came.sum(it => it.grams), went.sum(it => it.grams))
@@ -63,7 +64,7 @@ test "a shortfall's figures and rows agree with a ledger kept day by day" (
   expect finding.summary.ends_with("went out{brought}")
   arrived = register.deliveries[1..].filter(it => it.date < short[0].date)
   expect finding.summary.contains(
-    "{kg(arrived.sum(it => it.grams))} kg came in{source(:deliveries, arrived)} and"
+    "{kg(arrived.sum(it => it.grams))} kg came in{aside(:deliveries, arrived)} and"
   )
 }
 
