@@ -1,6 +1,8 @@
 // Searches a district's returns for runs of figures that appear twice.
 import time { Date, YearMonth }
-import ./copy_rule { Pair, Standard, Verdict }
+import ./copy_figures { Pair }
+import ./copy_odds
+import ./copy_rule { Standard, Verdict }
 import ./evidence { is_fair_evidence }
 import ./grams { Grams }
 import ./register { Entry, Register, is_in_order }
@@ -9,7 +11,6 @@ import ./thresholds { Thresholds }
 // A run has to be so unlikely that chance would give a district one in this many reviews.
 const reviews_per_coincidence = 100.0
 const days_in_february = 28
-const most_recent_days = 62.0  // In a month and the one before.
 
 pub data Copied { source_shop: Text, run: List<Pair>, verdict: Verdict }
 
@@ -25,10 +26,8 @@ type Proposal {
 pub type Search {
   pub readonly registers: [Register],
   pub readonly standard: Standard,
-  // For each register, the returns that issue something, up to the end of the month. Leaving out
-  // the empty days lets a run be followed across different closing days.
-  figures: List<List<Entry>>,
-  window: Size,  // No run with fewer figures than this could convince.
+  figures: List<List<Entry>>,  // For each register.
+  window: Size,                // No run with fewer figures than this could convince.
   // Where each window of figures begins, of those that some register has had recently.
   windows: Map<List<Grams>, List<Place>>,
   pages: List<Page>,
@@ -91,16 +90,12 @@ pub fn Search.new(registers: [Register], month: YearMonth, thresholds: Threshold
   // Each of the month's figures is tried against every other, so a large district sees more
   // coincidences than a small one.
   in_month = registers.sum(register => register.returns_in(month).count(day => day.grams > 0))
-  tries = F64(in_month) * F64(registers.sum(register => figures_of(register, month).size))
+  tries = F64(in_month) * F64(registers.sum(register => copy_figures.up_to(register, month).size))
   Search.by_standard(registers, Standard {
     month,
     thresholds,
     least_odds: tries * reviews_per_coincidence,
   })
-}
-
-fn figures_of(register: Register, month: YearMonth) -> List<Entry> {
-  register.returns.filter(day => day.grams > 0 and day.date <= month.last_day())
 }
 
 fn Search.by_standard(registers: [Register], standard: Standard) -> Search {
@@ -109,8 +104,8 @@ fn Search.by_standard(registers: [Register], standard: Standard) -> Search {
 
   prove every each in registers { is_in_order(each.returns) }
 
-  figures = registers.map(register => figures_of(register, standard.month))
-  window = shortest_run(standard)
+  figures = registers.map(register => copy_figures.up_to(register, standard.month))
+  window = copy_odds.shortest_run(standard.least_odds)
   windows = index_windows(figures, window, standard.month)
   (pages, by_day_of_month) = index_pages(figures)
   var search = Search { registers, standard, figures, window, windows, pages, by_day_of_month }
@@ -160,17 +155,6 @@ fn Search.other_side(self, subject: Size, proposal: Proposal) -> Proposal? {
   Proposal { source: subject, run: reversed, names_source: true }
 }
 
-// A figure adds the most to a run's odds if it's unlike all the shop's other recent ones.
-fn shortest_run(standard: Standard) -> Size {
-  var size: Size = 1, odds = most_recent_days
-  while odds < standard.least_odds {
-    size += 1
-    odds *= most_recent_days
-  }
-
-  size
-}
-
 fn index_windows(
   figures: [List<Entry>],
   window: Size,
@@ -178,7 +162,7 @@ fn index_windows(
 ) -> Map<List<Grams>, List<Place>> {
   var windows = Map<List<Grams>, List<Place>>()
   for days in figures {
-    recent = recent_of(days, month).map(day => day.grams)
+    recent = copy_figures.recent(days, month).map(day => day.grams)
     for at in 0..=recent.size - window { _ = windows.get_or_insert(recent[at..at + window], []) }
   }
 
@@ -210,7 +194,7 @@ fn index_pages(figures: [List<Entry>]) -> (List<Page>, Map<(time.Day, Grams), Li
 // Whether the month has enough to go on: the shop would be named if it had copied the whole page.
 // If not, a run that began in the month before may still be found.
 pub fn Search.can_check(self, subject: Size) -> Bool {
-  page = @page(subject, @standard.month)
+  page = copy_figures.page(@figures[subject], @standard.month)
   fair = copy_rule.fair_figures(@registers[subject], page, @standard.thresholds)
   has_stretch = fair.chunks_by(day => day.grams).any(same => same.size > 1)
 
@@ -280,21 +264,16 @@ fn Search.confirm(self, subject: Size, proposal: Proposal) -> (Proposal, Verdict
   (proposal, try copy_rule.judge(@registers[subject], @recent(subject), proposal.run, standard))
 }
 
-// The figures of this month and the one before, so that a run can cross from one to the other.
 fn Search.recent(self, subject: Size) -> [Entry] {
   claim every day in result { @figures[subject].has(day) }
 
-  recent_of(@figures[subject], @standard.month)
-}
-
-fn recent_of(days: [Entry], month: YearMonth) -> [Entry] {
-  days[days.partition_point(day => day.date.year_month().months_until(month) > 1)..]
+  copy_figures.recent(@figures[subject], @standard.month)
 }
 
 // The most that each of these days could multiply the odds of a run by.
-fn Search.best_weights(self, subject: Size, days: [Entry]) -> List<F64> {
+fn Search.best_factors(self, subject: Size, days: [Entry]) -> List<F64> {
   fair = copy_rule.fair_figures(@registers[subject], @recent(subject), @standard.thresholds)
-  days.map(day => copy_rule.best_weight(fair, day))
+  days.map(day => copy_odds.best_factor(fair, day))
 }
 
 fn Search.propose(self, subject: Size) -> Proposals {
@@ -319,11 +298,13 @@ fn Search.propose_in_order(self, subject: Size, edit proposals: Proposals) {
 
   own = @recent(subject)
   grams = own.map(day => day.grams)
-  weights = @best_weights(subject, own)
+  factors = @best_factors(subject, own)
+  (min_run, least_odds) = (@standard.thresholds.min_run, @standard.least_odds)
   for start in 0..own.size {
     invariant are_real(@registers, subject, proposals)
 
-    size = @size_to_convince(grams[start..], weights[start..]) else break
+    size =
+      copy_odds.size_to_convince(grams[start..], factors[start..], min_run, least_odds) else break
     for place in @places_of(grams[start..start + size]) {
       if @registers[place.register].grain != @registers[subject].grain { continue }
       source = @figures[place.register]
@@ -347,18 +328,6 @@ fn Search.propose_in_order(self, subject: Size, edit proposals: Proposals) {
       proposals.add(subject, Proposal { source: place.register, run })
     }
   }
-}
-
-// How far a run that begins with these figures has to go on before it could convince.
-fn Search.size_to_convince(self, grams: [Grams], weights: [F64]) -> Size? {
-  var seen = Set<Grams>(), odds = 1.0
-  for at, figure in grams {
-    _ = seen.add(figure)
-    odds *= weights[at]
-    if seen.size >= @standard.thresholds.min_run and odds >= @standard.least_odds { return at + 1 }
-  }
-
-  none
 }
 
 // Where all of these recent figures are found in a row. They're looked up by their rarest window,
@@ -390,11 +359,11 @@ fn Search.propose_by_date(self, subject: Size, edit proposals: Proposals) {
   proved require subject < @registers.size, are_real(@registers, subject, proposals)
   claim are_real(@registers, subject, proposals)
 
-  own = @page(subject, @standard.month)
+  own = copy_figures.page(@figures[subject], @standard.month)
   for Page { register: source, month } in @pages_to_try(subject, own) {
     invariant are_real(@registers, subject, proposals)
 
-    page = @page(source, month)
+    page = copy_figures.page(@figures[source], month)
     pairs = own.filter_map(day => {
       Pair { own: day, source: try page.first_where(other => other.date.day == day.date.day) }
     })
@@ -413,11 +382,11 @@ fn Search.pages_to_try(self, subject: Size, own: [Entry]) -> List<Page> {
   claim every page in result { @could_be_source(subject, page.register, page.month) }
 
   var odds = List.filled(@pages.size, 1.0)
-  for at, weight in @best_weights(subject, own) {
-    if weight == 1.0 { continue }  // It can't add to any odds, and a round quota is on most pages.
+  for at, factor in @best_factors(subject, own) {
+    if factor == 1.0 { continue }  // It can't add to any odds, and a round quota is on most pages.
     pages =
       @by_day_of_month.get((own[at].date.day, own[at].grams)) else panic("every figure is indexed")
-    for page in pages { odds[page] *= weight }
+    for page in pages { odds[page] *= factor }
   }
 
   first_day = @standard.month.first_day()
@@ -443,17 +412,6 @@ spec fn Search.could_be_source(self, subject: Int, source: Int, month: YearMonth
     and 0 <= source < @registers.size
     and @registers[source].grain == @registers[subject].grain
     and if source == subject { month < @standard.month } else { month <= @standard.month }
-}
-
-// A register's figures for one month.
-fn Search.page(self, register: Size, month: YearMonth) -> [Entry] {
-  claim every day in result {
-    @figures[register].has(day) and day.date.year_month() == month
-  }
-
-  days = @figures[register]
-  start = days.partition_point(day => day.date < month.first_day())
-  days[start..days.partition_point(day => day.date <= month.last_day())]
 }
 
 // Returns may be written up at the end of a month, so within a month the dates don't show which of
