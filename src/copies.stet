@@ -1,10 +1,10 @@
 // Searches a district's returns for runs of figures that appear twice.
 import time { Date, YearMonth }
 import ./copy_figures { Pair }
+import ./copy_index { DateIndex, OrderIndex, Page }
 import ./copy_odds
 import ./copy_rule { Standard, Verdict }
 import ./evidence { is_fair_evidence }
-import ./grams { Grams }
 import ./register { Entry, Register, is_in_order }
 import ./thresholds { Thresholds }
 
@@ -13,9 +13,6 @@ const reviews_per_coincidence = 100.0
 const days_in_february = 28
 
 pub data Copied { source_shop: Text, run: List<Pair>, verdict: Verdict }
-
-type Place { register: Size, at: Size }
-type Page { register: Size, month: YearMonth }
 
 type Proposal {
   source: Size,
@@ -27,11 +24,8 @@ pub type Search {
   pub readonly registers: [Register],
   pub readonly standard: Standard,
   figures: List<List<Entry>>,  // For each register.
-  window: Size,                // No run with fewer figures than this could convince.
-  // Where each window of figures begins, of those that some register has had recently.
-  windows: Map<List<Grams>, List<Place>>,
-  pages: List<Page>,
-  by_day_of_month: Map<(time.Day, Grams), List<Size>>,  // The pages that have a figure on a date.
+  in_order: OrderIndex,
+  by_date: DateIndex,
   leads: List<List<Proposal>> = [],  // For each register, the runs that convince, best first.
 }
   claim are_real_leads(@registers, @leads)
@@ -106,9 +100,9 @@ fn Search.by_standard(registers: [Register], standard: Standard) -> Search {
 
   figures = registers.map(register => copy_figures.up_to(register, standard.month))
   window = copy_odds.shortest_run(standard.least_odds)
-  windows = index_windows(figures, window, standard.month)
-  (pages, by_day_of_month) = index_pages(figures)
-  var search = Search { registers, standard, figures, window, windows, pages, by_day_of_month }
+  in_order = OrderIndex(figures, window, standard.month)
+  by_date = DateIndex(figures)
+  var search = Search { registers, standard, figures, in_order, by_date }
   search.leads = search.find_leads()
   search
 }
@@ -153,42 +147,6 @@ fn Search.other_side(self, subject: Size, proposal: Proposal) -> Proposal? {
     .filter(pair => pair.own.date.year_month() == @standard.month)
     .map(pair => Pair { own: pair.source, source: pair.own })
   Proposal { source: subject, run: reversed, names_source: true }
-}
-
-fn index_windows(
-  figures: [List<Entry>],
-  window: Size,
-  month: YearMonth,
-) -> Map<List<Grams>, List<Place>> {
-  var windows = Map<List<Grams>, List<Place>>()
-  for days in figures {
-    recent = copy_figures.recent(days, month).map(day => day.grams)
-    for at in 0..=recent.size - window { _ = windows.get_or_insert(recent[at..at + window], []) }
-  }
-
-  for register, days in figures {
-    grams = days.map(day => day.grams)
-    for at in 0..=grams.size - window {
-      if edit windows.get(grams[at..at + window]) is some(places) {
-        places.push(Place { register, at })
-      }
-    }
-  }
-
-  windows
-}
-
-fn index_pages(figures: [List<Entry>]) -> (List<Page>, Map<(time.Day, Grams), List<Size>>) {
-  var pages = List<Page>(), by_day_of_month = Map<(time.Day, Grams), List<Size>>()
-  for register, days in figures {
-    for day in days {
-      page = Page { register, month: day.date.year_month() }
-      if pages.last() != page { pages.push(page) }
-      by_day_of_month.get_or_insert((day.date.day, day.grams), []).push(pages.size - 1)
-    }
-  }
-
-  (pages, by_day_of_month)
 }
 
 // Whether the month has enough to go on: the shop would be named if it had copied the whole page.
@@ -305,7 +263,7 @@ fn Search.propose_in_order(self, subject: Size, edit proposals: Proposals) {
 
     size =
       copy_odds.size_to_convince(grams[start..], factors[start..], min_run, least_odds) else break
-    for place in @places_of(grams[start..start + size]) {
+    for place in @in_order.places_of(grams[start..start + size], @figures) {
       if @registers[place.register].grain != @registers[subject].grain { continue }
       source = @figures[place.register]
       is_continuation =
@@ -328,29 +286,6 @@ fn Search.propose_in_order(self, subject: Size, edit proposals: Proposals) {
       proposals.add(subject, Proposal { source: place.register, run })
     }
   }
-}
-
-// Where all of these recent figures are found in a row. They're looked up by their rarest window,
-// since a common one, such as a week of a quota, is found all over the district.
-fn Search.places_of(self, grams: [Grams]) -> List<Place> {
-  offset = List
-      .filled_by(grams.size - @window + 1, at => @places_of_window(grams, at).size)
-      .find_min_by(size => size)
-    else panic("a run that could convince fills a window")
-  @places_of_window(grams, offset).filter_map(place => {
-    at = try Size.of(place.at - offset)
-    source = @figures[place.register]
-    if source.size - at < grams.size { return none }
-    for index, figure in grams {
-      if source[at + index].grams != figure { return none }
-    }
-
-    Place { ..place, at }
-  })
-}
-
-fn Search.places_of_window(self, grams: [Grams], at: Size) -> [Place] {
-  @windows.get(grams[at..at + @window]) else panic("every recent window is indexed")
 }
 
 // Proposes each run of the month that repeats another month's page date by date. That isn't in
@@ -381,29 +316,11 @@ fn Search.pages_to_try(self, subject: Size, own: [Entry]) -> List<Page> {
   proved require subject < @registers.size
   claim every page in result { @could_be_source(subject, page.register, page.month) }
 
-  var odds = List.filled(@pages.size, 1.0)
-  for at, factor in @best_factors(subject, own) {
-    if factor == 1.0 { continue }  // It can't add to any odds, and a round quota is on most pages.
-    pages =
-      @by_day_of_month.get((own[at].date.day, own[at].grams)) else panic("every figure is indexed")
-    for page in pages { odds[page] *= factor }
-  }
-
   first_day = @standard.month.first_day()
-  var found = List<Page>()
-  for at, page in @pages {
-    if odds[at] < @standard.least_odds { continue }
-    if @registers[page.register].grain == @registers[subject].grain
-        and could_be_copied(
-          first_day,
-          page.month.first_day(),
-          is_same_shop: page.register == subject,
-        ) {
-      found.push(page)
-    }
-  }
-
-  found
+  @by_date.pages_like(own, @best_factors(subject, own), @standard.least_odds).filter(page => {
+    @registers[page.register].grain == @registers[subject].grain
+      and could_be_copied(first_day, page.month.first_day(), is_same_shop: page.register == subject)
+  })
 }
 
 // Whether the month under review could have been copied from this page.
