@@ -6,11 +6,6 @@ import ./copy_odds
 import ./copy_rule { Standard, Verdict }
 import ./evidence { is_fair_evidence }
 import ./register { Entry, Register, is_in_order }
-import ./thresholds { Thresholds }
-
-// A run has to be so unlikely that chance would give a district one in this many reviews.
-const reviews_per_coincidence = 100.0
-const days_in_february = 28
 
 pub data Copied { source_shop: Text, run: List<Pair>, verdict: Verdict }
 
@@ -76,23 +71,7 @@ spec fn are_real_leads(registers: [Register], leads: [List<Proposal>]) -> Bool {
   }
 }
 
-pub fn Search.new(registers: [Register], month: YearMonth, thresholds: Thresholds) -> Search {
-  proved require registers.all_distinct(register => (register.shop, register.grain))
-  claim result.registers == registers
-  claim result.standard.month == month, result.standard.thresholds == thresholds
-
-  // Each of the month's figures is tried against every other, so a large district sees more
-  // coincidences than a small one.
-  in_month = registers.sum(register => register.returns_in(month).count(day => day.grams > 0))
-  tries = F64(in_month) * F64(registers.sum(register => copy_figures.up_to(register, month).size))
-  Search.by_standard(registers, Standard {
-    month,
-    thresholds,
-    least_odds: tries * reviews_per_coincidence,
-  })
-}
-
-fn Search.by_standard(registers: [Register], standard: Standard) -> Search {
+pub fn Search.new(registers: [Register], standard: Standard) -> Search {
   proved require registers.all_distinct(register => (register.shop, register.grain))
   claim result.registers == registers, identical(result.standard, standard)
 
@@ -147,24 +126,6 @@ fn Search.other_side(self, subject: Size, proposal: Proposal) -> Proposal? {
     .filter(pair => pair.own.date.year_month() == @standard.month)
     .map(pair => Pair { own: pair.source, source: pair.own })
   Proposal { source: subject, run: reversed, names_source: true }
-}
-
-// Whether the month has enough to go on: the shop would be named if it had copied the whole page.
-// If not, a run that began in the month before may still be found.
-pub fn Search.can_check(self, subject: Size) -> Bool {
-  page = copy_figures.page(@figures[subject], @standard.month)
-  fair = copy_rule.fair_figures(@registers[subject], page, @standard.thresholds)
-  has_stretch = fair.chunks_by(day => day.grams).any(same => same.size > 1)
-
-  // A stretch at a daily quota weighs little, so much rests on the month's last days, which a copy
-  // of February doesn't reach.
-  @would_convince(subject, fair.filter(day => not has_stretch or day.date.day <= days_in_february))
-}
-
-// Whether it would be a sign of copying if all these figures of the register's matched.
-fn Search.would_convince(self, subject: Size, days: [Entry]) -> Bool {
-  run = days.map(day => Pair { own: day, source: day })
-  @confirm(subject, Proposal { source: subject, run }) is not none
 }
 
 // The runs in one register that look copied, in order of date. No return is in two of them.
@@ -241,7 +202,8 @@ fn Search.propose(self, subject: Size) -> Proposals {
   var proposals = Proposals {}
 
   // A shop that issues the same every day matches thousands of places, and none could count.
-  if @would_convince(subject, @recent(subject)) {
+  recent = @recent(subject)
+  if copy_rule.would_convince(@registers[subject], recent, recent, @standard) {
     @propose_in_order(subject, edit proposals)
     @propose_by_date(subject, edit proposals)
   }

@@ -1,6 +1,7 @@
 import random
 import ./calendar { Calendar }
 import ./helpers { march, march_standard, rice_shop }
+import ./thresholds { Thresholds }
 
 const varied: List<Int> = [412, 388, 251, 603, 477, 329, 561, 294, 518, 366]
 
@@ -8,7 +9,7 @@ const varied: List<Int> = [412, 388, 251, 603, 477, 329, 561, 294, 518, 366]
 fn found(registers: [Register]) -> List<Text> {
   proved require registers.all_distinct(register => (register.shop, register.grain))
 
-  search = Search.new(registers, march, Thresholds {})
+  search = Search.new(registers, Standard(registers, march, Thresholds {}))
   var lines = List<Text>()
   for subject, register in registers {
     for Copied { source_shop, run, .. } in search.copies_in(subject) {
@@ -125,15 +126,14 @@ test "last month's figures don't make a month with too few of its own count as c
   older = joined(rice_shop("A", "2026-01-01", copied), rice_shop("A", "2026-02-01", page(0)))
   registers = [joined(older, rice_shop("A", "2026-03-01", copied))]
   expect found(registers).is_empty()
-  expect not Search.new(registers, march, Thresholds {}).can_check(0)
+  expect not copy_rule.can_check(registers[0], Standard(registers, march, Thresholds {}))
 }
 
 test "a month with a stretch of one figure counts as checked only if 28 days of it would do" {
   (start, is_checked) =
     each((List.filled(19, 840), true), (List.filled(25, 840), false), (List.filled(25, 0), true))
   shop = rice_shop("A", "2026-03-01", start + varied[..6])
-  search = Search.new([shop], march, Thresholds {})
-  expect search.can_check(0) == is_checked
+  expect copy_rule.can_check(shop, Standard([shop], march, Thresholds {})) == is_checked
 }
 
 test "a copy that's mostly a quota is found, with the quota as one of its five figures" {
@@ -177,7 +177,7 @@ test "the shortest run that could convince is found, in the two longest months" 
   ]
   august = YearMonth { year: 2026, month: 8 }
   standard = Standard { month: august, thresholds: Thresholds {}, least_odds: 62.0.powi(5) }
-  expect Search.by_standard(registers, standard).copies_in(0).size == 1
+  expect Search.new(registers, standard).copies_in(0).size == 1
 }
 
 type Figure = Int where 0 <= it <= 4
@@ -188,7 +188,7 @@ test "every cited pair is real, and is cited once" (first: List<Figure>, second:
     rice_shop("A", "2026-02-25", first + second),
     rice_shop("B", "2026-02-27", second + first),
   ]
-  search = Search.by_standard(registers, march_standard(1.0, min_run: 3))
+  search = Search.new(registers, march_standard(1.0, min_run: 3))
   for subject, register in registers {
     var cited = Set<Size>()
     for Copied { source_shop, run, .. } in search.copies_in(subject) {
@@ -222,8 +222,9 @@ test "a month that's copied whole is named, or is listed as not checked" (
   )
 
   registers: List<Register> = if source.shop == "A" { [joined(source, own)] } else { [own, source] }
-  search = Search.new(registers, march, Thresholds {})
-  expect not search.can_check(0) or not search.copies_in(0).is_empty()
+  search = Search.new(registers, Standard(registers, march, Thresholds {}))
+  expect not copy_rule.can_check(registers[0], search.standard)
+    or not search.copies_in(0).is_empty()
 }
 
 // Three registers from January to April, whose pages are mostly parts of one short list of figures.
@@ -309,7 +310,7 @@ fn shared_runs(register: Register, other: Register, standard: Standard) -> List<
 test "a match within the month names both shops, unless too few figures count" (seed: Int) {
   registers = tangled(seed)
   standard = march_standard(each(1.0, 100.0, 500.0, 20_000.0), min_run: each(3, 4, 5))
-  search = Search.by_standard(registers, standard)
+  search = Search.new(registers, standard)
   for subject, register in registers {
     copies = search.copies_in(subject)
     cited = copies.flat_map(copied => copied.run.map(pair => pair.own))
@@ -332,7 +333,7 @@ test "a match within the month names both shops, unless too few figures count" (
 
 test "no convincing run is left out, by a search that tries everything" (seed: Int) {
   registers = tangled(seed)
-  search = Search.by_standard(
+  search = Search.new(
     registers,
     march_standard(each(1.0, 500.0, 20_000.0, 300_000.0), min_run: each(3, 4, 5)),
   )
@@ -340,12 +341,12 @@ test "no convincing run is left out, by a search that tries everything" (seed: I
     recent = register.returns.filter(day => day.grams > 0 and day.date.month is 2 | 3)
     all_matched = recent.map(day => Pair { own: day, source: day })
     march_matched = all_matched.filter(pair => pair.own.date.month == 3)
-    expect search.can_check(subject)
+    expect copy_rule.can_check(register, search.standard)
       == (copy_rule.judge(register, recent, march_matched, search.standard) is not none)
 
     // It isn't searched, and the report lists it.
     if copy_rule.judge(register, recent, all_matched, search.standard) is none {
-      expect not search.can_check(subject)
+      expect not copy_rule.can_check(register, search.standard)
       continue
     }
 

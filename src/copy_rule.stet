@@ -1,4 +1,5 @@
-// Decides whether figures that match are evidence of copying. The search in `copies` only proposes.
+// Decides whether figures that match are evidence of copying, and whether a month has enough
+// figures to tell.
 import time { YearMonth }
 import ./copy_figures { Pair }
 import ./copy_odds
@@ -7,6 +8,10 @@ import ./rations
 import ./register { Entry, Register }
 import ./thresholds { Thresholds }
 
+// A run has to be so unlikely that chance would give a district one in this many reviews.
+const reviews_per_coincidence = 100.0
+const days_in_february = 28
+
 pub data Verdict {
   counted: List<Pair>,  // The pairs that count against the shop.
   odds: F64,            // About how many tries it would take to match them all by chance.
@@ -14,6 +19,16 @@ pub data Verdict {
 
 // What a run is judged against.
 pub data Standard { month: YearMonth, thresholds: Thresholds, least_odds: F64 }
+
+pub fn Standard.new(registers: [Register], month: YearMonth, thresholds: Thresholds) -> Standard {
+  claim result.month == month, result.thresholds == thresholds
+
+  // Each of the month's figures is tried against every other, so a large district sees more
+  // coincidences than a small one.
+  in_month = registers.sum(register => register.returns_in(month).count(day => day.grams > 0))
+  tries = F64(in_month) * F64(registers.sum(register => copy_figures.up_to(register, month).size))
+  Standard { month, thresholds, least_odds: tries * reviews_per_coincidence }
+}
 
 // The returns that may count against a shop as copies.
 pub fn fair_figures(register: Register, days: [Entry], thresholds: Thresholds) -> List<Entry> {
@@ -64,6 +79,34 @@ pub fn judge(register: Register, recent: [Entry], run: [Pair], standard: Standar
   odds = copy_odds.of(counted, fair)
   if odds < standard.least_odds { return none }
   Verdict { counted, odds }
+}
+
+// Whether a copy of all these `days`, from among the shop's `recent` ones, would be enough to name
+// it.
+pub fn would_convince(
+  register: Register,
+  recent: [Entry],
+  days: [Entry],
+  standard: Standard,
+) -> Bool {
+  // There's no real source, so each day stands in for its own. That matches it to the gram, and
+  // leaves all the shop's other days in the tally of repeats, just as a source at another shop
+  // would.
+  run = days.map(day => Pair { own: day, source: day })
+  judge(register, recent, run, standard) is not none
+}
+
+// Whether the month has enough to go on: the shop would be named if it had copied the whole page.
+// If not, a run that began in the month before may still be found.
+pub fn can_check(register: Register, standard: Standard) -> Bool {
+  figures = copy_figures.up_to(register, standard.month)
+  fair = fair_figures(register, register.returns_in(standard.month), standard.thresholds)
+  has_stretch = fair.chunks_by(day => day.grams).any(same => same.size > 1)
+
+  // A stretch at a daily quota weighs little, so much rests on the month's last days, which a copy
+  // of February doesn't reach.
+  days = fair.filter(day => not has_stretch or day.date.day <= days_in_february)
+  would_convince(register, copy_figures.recent(figures, standard.month), days, standard)
 }
 
 // Whatever they match, closed days and round figures never make a run.

@@ -3,6 +3,7 @@ import time { Date, YearMonth }
 import ./book { Comparison }
 import ./copies
 import ./copy_finding
+import ./copy_rule { Standard }
 import ./count_finding
 import ./district { District }
 import ./finding { Finding }
@@ -62,7 +63,7 @@ pub fn run(district: District, month: YearMonth, thresholds: Thresholds) -> Revi
   claim if result is some(review) {
     every at, register in district.registers {
       spec checked = check(
-        copies.Search.new(district.registers, month, thresholds),
+        copies.Search.new(district.registers, Standard(district.registers, month, thresholds)),
         uniformity.possible_peers(district.registers, month, thresholds),
         at,
         review.last_day,
@@ -103,7 +104,7 @@ pub fn run(district: District, month: YearMonth, thresholds: Thresholds) -> Revi
     if register.returns_in(month).is_empty() { none } else { register.shop }
   })
 
-  search = copies.Search.new(district.registers, month, thresholds)
+  search = copies.Search.new(district.registers, Standard(district.registers, month, thresholds))
   peers = uniformity.possible_peers(district.registers, month, thresholds)
   parts = List.filled_by(district.registers.size, at => check(search, peers, at, last_day))
   proof joining_keeps_each_part(district.registers, parts)
@@ -338,7 +339,7 @@ fn check_copies(search: copies.Search, at: Size) -> Checked {
     result.findings[index] == copy_finding.describe(own, copied)
   }
 
-  claim if not search.can_check(at) {
+  claim if not copy_rule.can_check(own, search.standard) {
     result.limits == [limits.of(own, :too_few_figures)]
   } else if has_earlier_figures(own, search.standard.month) {
     result.limits.is_empty()
@@ -348,7 +349,7 @@ fn check_copies(search: copies.Search, at: Size) -> Checked {
 
   register = search.registers[at]
   findings = search.copies_in(at).map(copied => copy_finding.describe(register, copied))
-  if not search.can_check(at) {
+  if not copy_rule.can_check(register, search.standard) {
     return Checked { findings, limits: [limits.of(register, :too_few_figures)] }
   }
 
