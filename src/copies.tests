@@ -1,6 +1,8 @@
 import random
+import time { YearMonth }
 import ./calendar { Calendar }
 import ./helpers { march, march_standard, rice_shop }
+import ./register { Entry }
 import ./thresholds { Thresholds }
 
 const varied: List<Int> = [412, 388, 251, 603, 477, 329, 561, 294, 518, 366]
@@ -9,10 +11,10 @@ const varied: List<Int> = [412, 388, 251, 603, 477, 329, 561, 294, 518, 366]
 fn found(registers: [Register]) -> List<Text> {
   proved require registers.all_distinct(register => (register.shop, register.grain))
 
-  search = Search.new(registers, Standard(registers, march, Thresholds {}))
+  runs = find(registers, Standard(registers, march, Thresholds {}))
   var lines = List<Text>()
   for subject, register in registers {
-    for Copied { source_shop, run, .. } in search.copies_in(subject) {
+    for Copied { source_shop, run, .. } in runs[subject] {
       lines.push(
         "{register.shop} {run[0].own.date} < {source_shop} {run[0].source.date} x{run.size}"
       )
@@ -177,7 +179,7 @@ test "the shortest run that could convince is found, in the two longest months" 
   ]
   august = YearMonth { year: 2026, month: 8 }
   standard = Standard { month: august, thresholds: Thresholds {}, least_odds: 62.0.powi(5) }
-  expect Search.new(registers, standard).copies_in(0).size == 1
+  expect find(registers, standard)[0].size == 1
 }
 
 type Figure = Int where 0 <= it <= 4
@@ -188,10 +190,10 @@ test "every cited pair is real, and is cited once" (first: List<Figure>, second:
     rice_shop("A", "2026-02-25", first + second),
     rice_shop("B", "2026-02-27", second + first),
   ]
-  search = Search.new(registers, march_standard(1.0, min_run: 3))
+  runs = find(registers, march_standard(1.0, min_run: 3))
   for subject, register in registers {
     var cited = Set<Size>()
-    for Copied { source_shop, run, .. } in search.copies_in(subject) {
+    for Copied { source_shop, run, .. } in runs[subject] {
       source = registers.first_where(other => other.shop == source_shop) else panic("no such shop")
       for pair in run {
         expect register.returns.has(pair.own) and source.returns.has(pair.source)
@@ -222,9 +224,9 @@ test "a month that's copied whole is named, or is listed as not checked" (
   )
 
   registers: List<Register> = if source.shop == "A" { [joined(source, own)] } else { [own, source] }
-  search = Search.new(registers, Standard(registers, march, Thresholds {}))
-  expect not copy_rule.can_check(registers[0], search.standard)
-    or not search.copies_in(0).is_empty()
+  standard = Standard(registers, march, Thresholds {})
+  runs = find(registers, standard)
+  expect not copy_rule.can_check(registers[0], standard) or not runs[0].is_empty()
 }
 
 // Three registers from January to April, whose pages are mostly parts of one short list of figures.
@@ -310,9 +312,9 @@ fn shared_runs(register: Register, other: Register, standard: Standard) -> List<
 test "a match within the month names both shops, unless too few figures count" (seed: Int) {
   registers = tangled(seed)
   standard = march_standard(each(1.0, 100.0, 500.0, 20_000.0), min_run: each(3, 4, 5))
-  search = Search.new(registers, standard)
+  runs = find(registers, standard)
   for subject, register in registers {
-    copies = search.copies_in(subject)
+    copies = runs[subject]
     cited = copies.flat_map(copied => copied.run.map(pair => pair.own))
     for run in registers.flat_map(other => shared_runs(register, other, standard)) {
       counted = run.map(pair => pair.own).filter(day => {
@@ -333,29 +335,27 @@ test "a match within the month names both shops, unless too few figures count" (
 
 test "no convincing run is left out, by a search that tries everything" (seed: Int) {
   registers = tangled(seed)
-  search = Search.new(
-    registers,
-    march_standard(each(1.0, 500.0, 20_000.0, 300_000.0), min_run: each(3, 4, 5)),
-  )
+  standard = march_standard(each(1.0, 500.0, 20_000.0, 300_000.0), min_run: each(3, 4, 5))
+  runs = find(registers, standard)
   for subject, register in registers {
     recent = register.returns.filter(day => day.grams > 0 and day.date.month is 2 | 3)
     all_matched = recent.map(day => Pair { own: day, source: day })
     march_matched = all_matched.filter(pair => pair.own.date.month == 3)
-    expect copy_rule.can_check(register, search.standard)
-      == (copy_rule.judge(register, recent, march_matched, search.standard) is not none)
+    expect copy_rule.can_check(register, standard)
+      == (copy_rule.judge(register, recent, march_matched, standard) is not none)
 
     // It isn't searched, and the report lists it.
-    if copy_rule.judge(register, recent, all_matched, search.standard) is none {
-      expect not copy_rule.can_check(register, search.standard)
+    if copy_rule.judge(register, recent, all_matched, standard) is none {
+      expect not copy_rule.can_check(register, standard)
       continue
     }
 
-    cited = search.copies_in(subject).flat_map(copied => copied.run.map(pair => pair.own))
+    cited = runs[subject].flat_map(copied => copied.run.map(pair => pair.own))
     expect cited.all(day => recent.has(day))
     for source in registers.filter(other => other.grain == register.grain) {
       for run in every_run(recent, source, source.shop == register.shop) {
         rest = run.filter(pair => not cited.has(pair.own))
-        expect rest.size < 3 or copy_rule.judge(register, recent, rest, search.standard) is none
+        expect rest.size < 3 or copy_rule.judge(register, recent, rest, standard) is none
       }
     }
   }

@@ -41,6 +41,20 @@ pub fn fair_figures(register: Register, days: [Entry], thresholds: Thresholds) -
   days.filter(day => evidence.standing(register, day, thresholds.round_batch).may_show_copying)
 }
 
+// The pairs that match to the gram, on recent days that are neither closed nor round.
+spec fn fair_matches(
+  register: Register,
+  recent: [Entry],
+  run: [Pair],
+  standard: Standard,
+) -> [Pair] {
+  run.filter(pair => {
+    pair.own.grams == pair.source.grams
+      and recent.has(pair.own)
+      and is_fair_evidence(register, pair.own, standard.thresholds.round_batch)
+  })
+}
+
 // Judges a run of a shop's `recent` returns. It's none unless the run is a sign of copying.
 pub fn judge(register: Register, recent: [Entry], run: [Pair], standard: Standard) -> Verdict? {
   claim if result is some(verdict) {
@@ -57,12 +71,7 @@ pub fn judge(register: Register, recent: [Entry], run: [Pair], standard: Standar
   }
 
   // Every fair match counts, and a run is let off only for one of three reasons.
-  spec matches = run.filter(pair => {
-    pair.own.grams == pair.source.grams
-      and recent.has(pair.own)
-      and is_fair_evidence(register, pair.own, standard.thresholds.round_batch)
-  })
-
+  spec matches = fair_matches(register, recent, run, standard)
   claim if result is some(verdict) { verdict.counted == matches }
   claim (result is none)
     == (Set.of(matches.map(pair => pair.own.grams)).size < standard.thresholds.min_run
@@ -70,15 +79,36 @@ pub fn judge(register: Register, recent: [Entry], run: [Pair], standard: Standar
       or copy_odds.of(matches, fair_figures(register, recent, standard.thresholds))
         < standard.least_odds)
 
+  verdict = try judge_figures(register, recent, run, standard)
+  if verdict.odds < standard.least_odds { none } else { verdict }
+}
+
+// Judges a run by its figures alone. It's none unless enough of them count, whatever their odds.
+pub fn judge_figures(
+  register: Register,
+  recent: [Entry],
+  run: [Pair],
+  standard: Standard,
+) -> Verdict? {
+  spec matches = fair_matches(register, recent, run, standard)
+  claim if result is some(verdict) {
+    verdict.counted == matches
+      and identical(
+        verdict.odds,
+        copy_odds.of(matches, fair_figures(register, recent, standard.thresholds)),
+      )
+  }
+
+  claim (result is none)
+    == (Set.of(matches.map(pair => pair.own.grams)).size < standard.thresholds.min_run
+      or not matches.any(pair => pair.own.date.year_month() == standard.month))
+
   fair = fair_figures(register, recent, standard.thresholds)
   counted = run.filter(pair => pair.own.grams == pair.source.grams and fair.has(pair.own))
   prove counted == matches
   if Set.of(counted.map(pair => pair.own.grams)).size < standard.thresholds.min_run { return none }
   if not counted.any(pair => pair.own.date.year_month() == standard.month) { return none }
-
-  odds = copy_odds.of(counted, fair)
-  if odds < standard.least_odds { return none }
-  Verdict { counted, odds }
+  Verdict { counted, odds: copy_odds.of(counted, fair) }
 }
 
 // Whether a copy of all these `days`, from among the shop's `recent` ones, would be enough to name

@@ -1,7 +1,7 @@
 // Runs every check on one month of a district's returns.
 import time { Date, YearMonth }
 import ./book { Comparison }
-import ./copies
+import ./copies { Copied }
 import ./copy_finding
 import ./copy_rule { Standard }
 import ./count_finding
@@ -62,10 +62,12 @@ pub fn run(district: District, month: YearMonth, thresholds: Thresholds) -> Revi
   // Each register has just the findings that its checks give, and all of their limits.
   claim if result is some(review) {
     every at, register in district.registers {
+      spec in_district = Standard(district.registers, month, thresholds)
       spec checked = check(
-        copies.Search.new(district.registers, Standard(district.registers, month, thresholds)),
+        register,
+        copies.find(district.registers, in_district)[at],
         uniformity.possible_peers(district.registers, month, thresholds),
-        at,
+        in_district,
         review.last_day,
       )
       review.findings.filter(finding => is_about(finding, register)) == checked.findings
@@ -104,9 +106,13 @@ pub fn run(district: District, month: YearMonth, thresholds: Thresholds) -> Revi
     if register.returns_in(month).is_empty() { none } else { register.shop }
   })
 
-  search = copies.Search.new(district.registers, Standard(district.registers, month, thresholds))
+  standard = Standard(district.registers, month, thresholds)
+  runs = copies.find(district.registers, standard)
   peers = uniformity.possible_peers(district.registers, month, thresholds)
-  parts = List.filled_by(district.registers.size, at => check(search, peers, at, last_day))
+  parts = List.filled_by(
+    district.registers.size,
+    at => check(district.registers[at], runs[at], peers, standard, last_day),
+  )
   proof joining_keeps_each_part(district.registers, parts)
   unrecorded = district.shops_without_records.map(shop => {
     Limit { reason: :no_returns, shop, grain: "any grain" }
@@ -173,47 +179,50 @@ proof fn joining_keeps_each_part(registers: [Register], parts: [Checked]) {
   if parts.size > 0 { joining_keeps_each_part(registers, parts[..parts.size - 1]) }
 }
 
-// Runs the four checks on one of the search's registers.
-fn check(search: copies.Search, peers: [Peer], at: Size, last_day: Date) -> Checked {
-  proved require at < search.registers.size, peers.all_distinct(peer => (peer.shop, peer.grain))
-  spec own = search.registers[at]
-  spec month = search.standard.month
-  spec thresholds = search.standard.thresholds
-  spec counted = check_counts(own, month, thresholds.allowance)
-  claim are_fair(result.findings, own, month)
+// Runs the four checks on one register, in which the search for copies found these `runs`.
+fn check(
+  register: Register,
+  runs: [Copied],
+  peers: [Peer],
+  standard: Standard,
+  last_day: Date,
+) -> Checked {
+  proved require peers.all_distinct(peer => (peer.shop, peer.grain))
+  spec month = standard.month
+  spec thresholds = standard.thresholds
+  spec counted = check_counts(register, month, thresholds.allowance)
+  claim are_fair(result.findings, register, month)
 
   // A shop that has nothing earlier to be compared with never passes as checked for copying.
-  claim if has_returns(own, month) and not has_earlier_figures(own, month) {
+  claim if has_returns(register, month) and not has_earlier_figures(register, month) {
     any limit in result.limits {
-      limit.reason is :too_few_figures | :no_earlier_month and limits.is_about(limit, own)
+      limit.reason is :too_few_figures | :no_earlier_month and limits.is_about(limit, register)
     }
   }
 
-  claim if has_returns(own, month) {
-    spec first = check_stock(own, month)
-    spec second = check_copies(search, at)
-    spec third = check_uniformity(own, peers, month, thresholds)
+  claim if has_returns(register, month) {
+    spec first = check_stock(register, month)
+    spec second = check_copies(register, runs, standard)
+    spec third = check_uniformity(register, peers, month, thresholds)
     result.findings == counted.findings + first.findings + second.findings + third.findings
       and result.limits
         == counted.limits
-          + limits.in_returns(own, month, last_day)
+          + limits.in_returns(register, month, last_day)
           + first.limits
           + second.limits
           + third.limits
   } else {
     result.findings == counted.findings
-      and result.limits == counted.limits + [limits.of(own, :no_returns)]
+      and result.limits == counted.limits + [limits.of(register, :no_returns)]
   }
 
-  register = search.registers[at]
-  standard = search.standard
   of_counts = check_counts(register, standard.month, standard.thresholds.allowance)
   if register.returns_in(standard.month).is_empty() {
     return Checked { ..of_counts, limits: of_counts.limits + [limits.of(register, :no_returns)] }
   }
 
   of_stock = check_stock(register, standard.month)
-  of_copies = check_copies(search, at)
+  of_copies = check_copies(register, runs, standard)
   of_spread = check_uniformity(register, peers, standard.month, standard.thresholds)
   Checked {
     findings: of_counts.findings + of_stock.findings + of_copies.findings + of_spread.findings,
@@ -330,32 +339,28 @@ fn shortfalls(register: Register, month: YearMonth) -> List<Finding> {
   findings
 }
 
-fn check_copies(search: copies.Search, at: Size) -> Checked {
-  proved require at < search.registers.size
-  spec own = search.registers[at]
-  claim are_fair(result.findings, own, search.standard.month)
-  claim result.findings.size == search.copies_in(at).size
-  claim every index, copied in search.copies_in(at) {
-    result.findings[index] == copy_finding.describe(own, copied)
+fn check_copies(register: Register, runs: [Copied], standard: Standard) -> Checked {
+  proved require has_returns(register, standard.month)
+  claim are_fair(result.findings, register, standard.month)
+  claim result.findings.size == runs.size
+  claim every index, copied in runs {
+    result.findings[index] == copy_finding.describe(register, copied)
   }
 
-  claim if not copy_rule.can_check(own, search.standard) {
-    result.limits == [limits.of(own, :too_few_figures)]
-  } else if has_earlier_figures(own, search.standard.month) {
+  claim if not copy_rule.can_check(register, standard) {
+    result.limits == [limits.of(register, :too_few_figures)]
+  } else if has_earlier_figures(register, standard.month) {
     result.limits.is_empty()
   } else {
-    result.limits == [limits.of(own, :no_earlier_month)]
+    result.limits == [limits.of(register, :no_earlier_month)]
   }
 
-  register = search.registers[at]
-  findings = search.copies_in(at).map(copied => copy_finding.describe(register, copied))
-  if not copy_rule.can_check(register, search.standard) {
+  findings = runs.map(copied => copy_finding.describe(register, copied))
+  if not copy_rule.can_check(register, standard) {
     return Checked { findings, limits: [limits.of(register, :too_few_figures)] }
   }
 
-  if not register.returns.any(
-    day => day.date < search.standard.month.first_day() and day.grams > 0
-  ) {
+  if not register.returns.any(day => day.date < standard.month.first_day() and day.grams > 0) {
     return Checked { findings, limits: [limits.of(register, :no_earlier_month)] }
   }
 
