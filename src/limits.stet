@@ -1,6 +1,4 @@
 // The limits of a review: what its checks couldn't cover, or let pass. None counts against a shop.
-import time { Date, YearMonth }
-import ./finding { cite }
 import ./register { Register }
 
 pub table Reason      | heading: Str {
@@ -29,39 +27,4 @@ pub fn of(register: Register, reason: Reason, detail: Str = "") -> Limit {
   claim result.reason == reason, is_about(result, register)
 
   Limit { reason, shop: register.shop, grain: register.grain, detail }
-}
-
-// Where a register's returns and its calendar disagree, up to `last_day` of the month.
-pub fn in_returns(register: Register, month: YearMonth, last_day: Date) -> List<Limit> {
-  claim every limit in result { is_about(limit, register) }
-  claim result.any(limit => limit.reason == :unfiled_days)
-    == any date in month.first_day().through(last_day) {
-      register.calendar.is_open(date) and not register.returns.any(day => day.date == date)
-    }
-
-  claim result.any(limit => limit.reason == :issued_while_closed)
-    == any day in register.returns_in(month) {
-      day.grams > 0 and not register.calendar.is_open(day.date)
-    }
-
-  unfiled = register.unfiled_days(month.first_day(), last_day)
-
-  // Without this step, the claim about unfiled days needs a long search.
-  prove if not unfiled.is_empty() {
-    unfiled.has(unfiled[0]) and month.first_day().through(last_day).has(unfiled[0])
-  }
-
-  while_closed = register.returns_in(month)
-    .filter(day => day.grams > 0 and not register.calendar.is_open(day.date))
-
-  var limits = List<Limit>()
-  if not unfiled.is_empty() {
-    limits.push(of(register, :unfiled_days, unfiled.size.with_noun("day", "days")))
-  }
-
-  if not while_closed.is_empty() {
-    limits.push(of(register, :issued_while_closed, cite(:returns, while_closed)))
-  }
-
-  limits
 }
