@@ -220,11 +220,14 @@ pub fn of_copies(register: Register, runs: [Copied], standard: Standard) -> Chec
   claim are_fair(result.findings, register, standard.month)
   claim result.findings.size == runs.size, result.limits == copy_limits(register, standard)
   claim every index, copied in runs {
-    result.findings[index] == copy_finding.describe(register, copied)
+    result.findings[index]
+      == copy_finding.describe(register, copied, standard.thresholds.round_batch)
   }
 
   Checked {
-    findings: runs.map(copied => copy_finding.describe(register, copied)),
+    findings: runs.map(
+      copied => copy_finding.describe(register, copied, standard.thresholds.round_batch)
+    ),
     limits: copy_limits(register, standard),
   }
 }

@@ -1,13 +1,17 @@
 // Puts a copied run into words, with its figures beside their source.
 import ./copies { Copied }
+import ./copy_figures { Pair }
+import ./evidence { Standing }
 import ./finding { Finding }
 import ./grams { kg }
+import ./grid { Grid, left, right }
+import ./rations { Batch }
 import ./register { Register }
 
 const by_chance =
   "The match may be chance, which is likelier if most households come early in the month."
 
-pub fn describe(register: Register, copied: Copied) -> Finding {
+pub fn describe(register: Register, copied: Copied, batch: Batch) -> Finding {
   require not copied.run.is_empty()
   claim result.shop == register.shop, result.grain == register.grain, result.kind == :copied
   claim result.days == copied.verdict.counted.size, result.explanations.size > 0
@@ -25,35 +29,41 @@ pub fn describe(register: Register, copied: Copied) -> Finding {
     "issue. {copied.verdict.counted.size} of them count. The rows are in returns.csv.",
   ]
 
-  var cells: List<List<Text>> = [["Date", "Row", "Issued, kg", "Same as", "Row"]]
-  for pair in copied.run {
-    note = if copied.verdict.counted.has(pair) {
-      ""
-    } else if register.calendar.is_open(pair.own.date) {
-      "round, so not counted"
-    } else {
-      "closed, so not counted"
-    }
-
-    cells.push([
-      "{pair.own.date}",
-      "{pair.own.row}",
-      kg(pair.own.grams),
-      "{pair.source.date}",
-      "{pair.source.row}",
-      note,
-    ])
-  }
-
   Finding {
     shop: register.shop,
     grain: register.grain,
     kind: :copied,
     days: copied.verdict.counted.size,
     summary: summary.join(" "),
-    cells,
+    grid: side_by_side(register, copied.run, batch),
     explanations: explanations(copied, is_own) + [by_chance],
   }
+}
+
+fn side_by_side(register: Register, run: [Pair], batch: Batch) -> Grid {
+  Grid {
+    // The notes have no heading.
+    columns: [
+      left("Date"),
+      right("Row"),
+      right("Issued, kg"),
+      left("Same as"),
+      right("Row"),
+      left(""),
+    ],
+    rows: run.map(pair => row(pair, evidence.standing(register, pair.own, batch))),
+  }
+}
+
+fn row(pair: Pair, standing: Standing) -> List<Text> {
+  Pair { own, source } = pair
+  ["{own.date}", "{own.row}", kg(own.grams), "{source.date}", "{source.row}", note(standing)]
+}
+
+table note(standing: Standing) -> Str {
+  :closed                        => "closed, so not counted"
+  :round                         => "round, so not counted"
+  :whole_households or :ordinary => ""
 }
 
 fn explanations(copied: Copied, is_own: Bool) -> List<Text> {

@@ -2,6 +2,7 @@
 import ./book { Comparison }
 import ./finding { Finding, cite, cite_if_any }
 import ./grams { kg }
+import ./grid { Grid, left, right }
 import ./register { Entry, Register }
 
 pub fn describe(register: Register, comparison: Comparison) -> Finding {
@@ -15,6 +16,14 @@ pub fn describe(register: Register, comparison: Comparison) -> Finding {
   is_missing = comparison.verdict == :missing
   deliveries = in_book(register.deliveries, comparison)
   returns = in_book(register.returns, comparison)
+  rows: List<List<Text>> = [
+    count_row(comparison.previous),
+    ["Delivered", kg(comparison.delivered), cite_if_any(:deliveries, deliveries) else ""],
+    ["Issued", kg(comparison.issued), cite_if_any(:returns, returns) else ""],
+    ["Book", kg(comparison.book), ""],
+    count_row(comparison.count),
+  ]
+
   Finding {
     shop: register.shop,
     grain: register.grain,
@@ -23,14 +32,7 @@ pub fn describe(register: Register, comparison: Comparison) -> Finding {
     grams_missing: if is_missing { comparison.loss() } else { 0 },
     summary: "The count on {comparison.count.date} is {difference(comparison)} the book. "
       + "The allowance is {kg(comparison.allowance)} kg.",
-    cells: [
-      ["Item", "Weight, kg", "Rows"],
-      count_row(comparison.previous),
-      ["Delivered", kg(comparison.delivered), cite_if_any(:deliveries, deliveries) else ""],
-      ["Issued", kg(comparison.issued), cite_if_any(:returns, returns) else ""],
-      ["Book", kg(comparison.book), ""],
-      count_row(comparison.count),
-    ],
+    grid: Grid { columns: [left("Item"), right("Weight, kg"), left("Rows")], rows },
     explanations: if is_missing {
       explain_loss(comparison.unfiled_days)
     } else {

@@ -1,5 +1,6 @@
 // A reason for a second look, in the words of the report.
 import ./grams { Total }
+import ./grid { Grid }
 import ./register { Entry }
 import ./sheet { Sheet }
 
@@ -20,7 +21,7 @@ pub data Finding {
   days: Size,                // How many returns count against the shop.
   grams_missing: Total = 0,  // The whole loss, in a finding of missing grain.
   summary: Text,
-  cells: List<List<Text>>,   // A table of the evidence, with its headings first.
+  grid: Grid,                // The evidence.
   explanations: List<Text>,  // Innocent ones, for the office to check.
 }
 

@@ -1,5 +1,8 @@
+import ./grid { Grid }
+
 fn found(shop: Str, kind: Kind, days: Size = 1) -> Finding {
-  Finding { shop, grain: "rice", kind, days, summary: "", cells: [], explanations: [] }
+  grid = Grid { columns: [], rows: [] }
+  Finding { shop, grain: "rice", kind, days, summary: "", grid, explanations: [] }
 }
 
 fn order(findings: [Finding]) -> Text { rank(findings).map(suspect => suspect.shop).join(" ") }

@@ -1,7 +1,7 @@
 // Lays a review out as plain text, for a terminal or a printer.
-import unicode
 import unicode/wrapping
 import ./finding { Finding }
+import ./grid { Grid, left, right }
 import ./limits { Limit, Reason }
 import ./ranking { Suspect }
 import ./review { Review }
@@ -44,13 +44,14 @@ fn heading(review: Review, top: Top?) -> Text {
 fn overview(suspects: [Suspect]) -> Text {
   if suspects.is_empty() { return "The checks found no reason for a second look.\n" }
 
-  var cells: List<List<Text>> = [["Rank", "Shop", "Reasons"]]
+  var rows = List<List<Text>>()
   for at, suspect in suspects {
-    cells.push(["{at + 1}", suspect.shop, suspect.kinds().map(kind => kind.label).join(", ")])
+    rows.push(["{at + 1}", suspect.shop, suspect.kinds().map(kind => kind.label).join(", ")])
   }
 
+  ranks = Grid { columns: [right("Rank"), left("Shop"), left("Reasons")], rows }
   lead = "Reasons for a second look at {suspects.size.with_noun("shop", "shops")}, strongest first."
-  "{lead} None is proof of wrongdoing.\n\n{columns("  ", cells)}"
+  "{lead} None is proof of wrongdoing.\n\n{ranks.text("  ")}"
 }
 
 fn sections(suspects: [Suspect]) -> Text {
@@ -89,7 +90,7 @@ fn not_shown(rest: [Suspect]) -> Text {
 fn finding_text(finding: Finding) -> Text {
   var out = "  {finding.grain}: {finding.kind.label}\n"
   out.add(paragraph("    ", finding.summary))
-  out.add("\n{columns("      ", finding.cells)}\n")
+  out.add("\n{finding.grid.text("      ")}\n")
   out.add("    Innocent explanations to check:\n")
   for explanation in finding.explanations { out.add(paragraph("    - ", explanation)) }
   out
@@ -116,17 +117,4 @@ fn subject(limit: Limit) -> Text {
 fn paragraph(lead: Str, words: Str) -> Text {
   lines = wrapping.at_spaces(words, F64(page_width - lead.size), word => F64(word.char_count()))
   "{lead}{lines.join("\n" + " ".repeat(lead.size))}\n"
-}
-
-// Lines a table up. Numbers are aligned right, and are known by their headings.
-fn columns(indent: Str, cells: [List<Text>]) -> Text {
-  alignments = cells[0].map(title => {
-    is_number = title.ends_with("kg") or title is "Rank" | "Row" | "Days" | "Spread"
-    if is_number { unicode.Align.right } else { unicode.Align.left }
-  })
-
-  unicode.format_table(cells, alignments)
-    .lines()
-    .map(line => "{indent}{line.trim_end()}\n")
-    .join("")
 }

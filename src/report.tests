@@ -23,7 +23,7 @@ fn review_with(drawn: [(Shop, Kind)]) -> Review {
       kind,
       days: 1,
       summary: "summary{at}",
-      cells: [["Row"], ["cell{at}"]],
+      grid: Grid { columns: [right("Row")], rows: [["cell{at}"]] },
       explanations: ["first{at}", "second{at}"],
     })
   }

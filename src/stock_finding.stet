@@ -2,6 +2,7 @@
 import time { Date }
 import ./finding { Finding, cite_if_any }
 import ./grams { kg }
+import ./grid { Grid, left, right }
 import ./register { Entry, Register }
 import ./sheet { Sheet }
 import ./stock
@@ -33,7 +34,7 @@ pub fn describe(register: Register, count: Entry, short: [Entry]) -> Finding {
     kind: if late.is_empty() { :shortfall } else { :brief_shortfall },
     days: short.size,
     summary: summary.join(" "),
-    cells: ledger(register, count, first, last),
+    grid: ledger(register, count, first, last),
     explanations: [
       if late.is_empty() { unrecorded_delivery(register, last) } else { late_delivery(late) },
       "Grain lent by another shop may not have been recorded as a delivery.",
@@ -60,8 +61,8 @@ fn aside(sheet: Sheet, entries: [Entry]) -> Text {
   cite_if_any(sheet, entries).map(rows => " ({rows})") else ""
 }
 
-fn ledger(register: Register, count: Entry, first: Date, last: Date) -> List<List<Text>> {
-  var cells: List<List<Text>> = [["Date", "In, kg", "Out, kg", "Stock, kg", "Rows"]]
+fn ledger(register: Register, count: Entry, first: Date, last: Date) -> Grid {
+  var rows = List<List<Text>>()
   for day in first.through(last) {
     deliveries = register.deliveries.filter(entry => entry.date == day)
     returns = register.returns.filter(entry => entry.date == day and entry.grams > 0)
@@ -69,7 +70,7 @@ fn ledger(register: Register, count: Entry, first: Date, last: Date) -> List<Lis
       [cite_if_any(:deliveries, deliveries), cite_if_any(:returns, returns)].filter_map(it => it)
     if cited.is_empty() { continue }
 
-    cells.push([
+    rows.push([
       "{day}",
       kg(stock.total(deliveries, day, day)),
       kg(stock.total(returns, day, day)),
@@ -78,7 +79,10 @@ fn ledger(register: Register, count: Entry, first: Date, last: Date) -> List<Lis
     ])
   }
 
-  cells
+  Grid {
+    columns: [left("Date"), right("In, kg"), right("Out, kg"), right("Stock, kg"), left("Rows")],
+    rows,
+  }
 }
 
 fn late_delivery(deliveries: [Entry]) -> Text {

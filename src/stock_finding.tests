@@ -59,7 +59,7 @@ test "a shortfall's figures and rows agree with a ledger kept day by day" (
 
   if short.is_empty() { return }
   finding = describe(register, count, short)
-  expect finding.cells[1..] == lines[..lines_shown]
+  expect finding.grid.rows == lines[..lines_shown]
   expect finding.summary.contains("by up to {kg(-lowest)} kg.")
   expect finding.summary.ends_with("went out{brought}")
   arrived = register.deliveries[1..].filter(it => it.date < short[0].date)

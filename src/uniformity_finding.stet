@@ -1,6 +1,7 @@
 // Puts a warning of uniform figures into words, with the shops that it rests on.
 import ./finding { Finding, cite }
 import ./grams { kg }
+import ./grid { Grid, left, right }
 import ./register { Register }
 import ./uniformity { Warning }
 import ./variation { Variation }
@@ -24,9 +25,17 @@ pub fn describe(register: Register, warning: Warning) -> Finding {
     if shown.size < peers.size { "The most typical of those shops are shown." } else { "" },
   ]
 
-  var cells: List<List<Text>> = [["Shop", "Days", "Low, kg", "Median, kg", "High, kg", "Spread"]]
-  cells.push(row(register.shop, own))
-  for peer in shown { cells.push(row(peer.shop, peer.variation)) }
+  grid = Grid {
+    columns: [
+      left("Shop"),
+      right("Days"),
+      right("Low, kg"),
+      right("Median, kg"),
+      right("High, kg"),
+      right("Spread"),
+    ],
+    rows: [row(register.shop, own)] + shown.map(peer => row(peer.shop, peer.variation)),
+  }
 
   Finding {
     shop: register.shop,
@@ -34,7 +43,7 @@ pub fn describe(register: Register, warning: Warning) -> Finding {
     kind: :uniform,
     days: own.days.size,
     summary: summary.join(" "),
-    cells,
+    grid,
     explanations: [
       "The shop may give out a fixed number of tokens, or open a fixed number of sacks, each day.",
       "A true weekly or monthly total may have been spread evenly over the days.",
