@@ -36,7 +36,7 @@ pub spec fn are_fair(findings: [Finding], register: Register, month: YearMonth) 
   every finding in findings {
     is_about(finding, register)
       and finding.explanations.size > 0
-      and (finding.kind is :missing | :surplus or has_returns(register, month))
+      and (finding.kind.is_about_count or has_returns(register, month))
   }
 }
 

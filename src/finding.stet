@@ -5,14 +5,17 @@ import ./register { Entry }
 import ./sheet { Sheet }
 
 // The points decide the order of visits. A shop's findings are printed in this order.
-pub table Kind    | points: Int | label: Str {
-  missing         | 4           | "grain missing at a count"
-  shortfall       | 3           | "issues exceed stock"
-  copied          | 3           | "copied run"
-  uniform         | 2           | "uniform figures"
-  brief_shortfall | 1           | "issues ahead of a delivery"
-  surplus         | 1           | "more grain than the book"
+pub table Kind    | points: Int | is_about_count: Bool | label: Str {
+  missing         | 4           | true                 | "grain missing at a count"
+  shortfall       | 3           | false                | "issues exceed stock"
+  copied          | 3           | false                | "copied run"
+  uniform         | 2           | false                | "uniform figures"
+  brief_shortfall | 1           | false                | "issues ahead of a delivery"
+  surplus         | 1           | true                 | "more grain than the book"
 }
+
+// Other claims go by this column too, so they wouldn't notice a slip in it.
+claim every kind: Kind { kind.is_about_count == (kind is :missing | :surplus) }
 
 pub data Finding {
   shop: Text,

@@ -75,9 +75,7 @@ fn section(rank: Int, suspect: Suspect) -> Text {
 fn not_shown(rest: [Suspect]) -> Text {
   shops = rest.size.with_noun("more shop", "more shops")
   var out = "Not shown in full: {shops}. Run without --top to see them all.\n"
-  counts = rest
-    .flat_map(suspect => suspect.findings)
-    .filter(finding => finding.kind is :missing | :surplus)
+  counts = rest.flat_map(suspect => suspect.findings).filter(finding => finding.kind.is_about_count)
 
   if not counts.is_empty() { out.add("\n") }
   for finding in counts {
