@@ -32,10 +32,6 @@ pub fn Standard.new(registers: [Register], month: YearMonth, thresholds: Thresho
 
 // The returns that may count against a shop as copies.
 pub fn fair_figures(register: Register, days: [Entry], thresholds: Thresholds) -> List<Entry> {
-  claim every day in result {
-    days.has(day) and is_fair_evidence(register, day, thresholds.round_batch)
-  }
-
   claim result == days.filter(day => is_fair_evidence(register, day, thresholds.round_batch))
 
   days.filter(day => evidence.standing(register, day, thresholds.round_batch).may_show_copying)
@@ -65,7 +61,6 @@ pub fn judge(register: Register, recent: [Entry], run: [Pair], standard: Standar
     }
   }
 
-  claim if result is some(verdict) { verdict.counted.size >= standard.thresholds.min_run }
   claim if result is some(verdict) {
     Set.of(verdict.counted.map(pair => pair.own.grams)).size >= standard.thresholds.min_run
   }
