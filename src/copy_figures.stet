@@ -1,7 +1,7 @@
 // The returns that the check for copying looks at. A register's *figures* are its returns that
 // issue something. Leaving out the empty days lets a run be followed across different closing days.
 import time { YearMonth }
-import ./register { Entry, Register, is_in_order }
+import ./register { Entry, is_in_order }
 
 pub const most_recent_days = 62  // In a month and the one before.
 
@@ -9,10 +9,10 @@ pub const most_recent_days = 62  // In a month and the one before.
 // these.
 pub data Pair { own: Entry, source: Entry }
 
-// All of a register's figures, up to the end of the month.
-pub fn up_to(register: Register, month: YearMonth) -> List<Entry> {
+// The figures among these returns, up to the end of the month.
+pub fn up_to(returns: [Entry], month: YearMonth) -> List<Entry> {
   last_day = month.last_day()
-  register.returns.filter(day => day.grams > 0 and day.date <= last_day)
+  returns.filter(day => day.grams > 0 and day.date <= last_day)
 }
 
 // Those of this month and the one before, so that a run can cross from one to the other.

@@ -90,9 +90,11 @@ pub fn DateIndex.pages_like(self, days: [Entry], factors: [F64], least_odds: F64
     for page in pages { odds[page] *= factor }
   }
 
-  var found = List<Page>()
-  for at, page in @pages {
-    if odds[at] >= least_odds { found.push(page) }
+  // Hardly any page is kept, so skipping to the next one is much faster than a filter.
+  var found = List<Page>(), start: Size = 0
+  while odds[start..].find_where(product => product >= least_odds) is some(offset) {
+    found.push(@pages[start + offset])
+    start += offset + 1
   }
 
   found

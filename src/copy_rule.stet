@@ -26,7 +26,8 @@ pub fn Standard.new(registers: [Register], month: YearMonth, thresholds: Thresho
   // Each of the month's figures is tried against every other, so a large district sees more
   // coincidences than a small one.
   in_month = registers.sum(register => register.returns_in(month).count(day => day.grams > 0))
-  tries = F64(in_month) * F64(registers.sum(register => copy_figures.up_to(register, month).size))
+  tries =
+    F64(in_month) * F64(registers.sum(register => copy_figures.up_to(register.returns, month).size))
   Standard { month, thresholds, least_odds: tries * reviews_per_coincidence }
 }
 
@@ -124,14 +125,15 @@ pub fn would_convince(
 // Whether the month has enough to go on: the shop would be named if it had copied the whole page.
 // If not, a run that began in the month before may still be found.
 pub fn can_check(register: Register, standard: Standard) -> Bool {
-  figures = copy_figures.up_to(register, standard.month)
-  fair = fair_figures(register, register.returns_in(standard.month), standard.thresholds)
+  recent = copy_figures.up_to(copy_figures.recent(register.returns, standard.month), standard.month)
+  page = recent.filter(day => day.date.year_month() == standard.month)
+  fair = fair_figures(register, page, standard.thresholds)
   has_stretch = fair.chunks_by(day => day.grams).any(same => same.size > 1)
 
   // A stretch at a daily quota weighs little, so much rests on the month's last days, which a copy
   // of February doesn't reach.
   days = fair.filter(day => not has_stretch or day.date.day <= days_in_february)
-  would_convince(register, copy_figures.recent(figures, standard.month), days, standard)
+  would_convince(register, recent, days, standard)
 }
 
 // Whatever they match, closed days and round figures never make a run.

@@ -55,7 +55,7 @@ pub fn Search.new(registers: [Register], standard: Standard) -> Search {
 
   prove every each in registers { is_in_order(each.returns) }
 
-  figures = registers.map(register => copy_figures.up_to(register, standard.month))
+  figures = registers.map(register => copy_figures.up_to(register.returns, standard.month))
   window = copy_odds.shortest_run(standard.least_odds)
   in_order = OrderIndex(figures, window, standard.month)
   by_date = DateIndex(figures)
