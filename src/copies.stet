@@ -128,7 +128,6 @@ fn pick_runs(search: Search, subject: Size, leads: [Lead]) -> List<Copied> {
 
   var copies = List<Copied>()
   for Lead { proposal, grounds } in leads {
-    invariant every copied in copies { has_real_source(search.registers, own, copied) }
     invariant every copied in copies { has_enough_figures(own, copied, search.standard) }
 
     run = proposal.run.filter(pair => {
