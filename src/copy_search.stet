@@ -5,7 +5,6 @@ import ./copy_figures { Pair }
 import ./copy_index { DateIndex, OrderIndex, Page }
 import ./copy_odds
 import ./copy_rule { Standard }
-import ./evidence { is_fair_evidence }
 import ./register { Entry, Register, is_in_order }
 
 // A run of the subject's figures, and the register that it may have been copied from.

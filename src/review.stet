@@ -32,12 +32,12 @@ pub fn run(district: District, month: YearMonth, thresholds: Thresholds) -> Revi
   // Each register has just the findings that its checks give, and all of their limits.
   claim if result is some(review) {
     every at, register in district.registers {
-      spec in_district = Standard(district.registers, month, thresholds)
+      spec standard = Standard(district.registers, month, thresholds)
       spec checked = check(
         register,
-        copies.find(district.registers, in_district)[at],
+        copies.find(district.registers, standard)[at],
         uniformity.possible_peers(district.registers, month, thresholds),
-        in_district,
+        standard,
         review.last_day,
       )
       review.findings.filter(finding => is_about(finding, register)) == checked.findings
