@@ -52,6 +52,11 @@ expect_text out 'Amba (12.5 kg under on 2026-03-17)'
 expect_exit 1 "$PROGRAM" "$example" --month 2026-03 --top 2
 diff expected out
 
+# README.md's example prints just what it shows.
+sed -n '/^```text$/,/^```$/p' "$example/../README.md" | grep -v '^```' > expected
+expect_exit 1 "$PROGRAM" "$example" --month 2026-03 --top 1
+diff expected out
+
 # The largest weights and the last month that can be written.
 most=9223372036854775.807
 printf 'shop,grain,date,kg\nA,rice,9999-12-30,%s\nA,rice,9999-12-31,%s\n' $most $most > d/returns.csv
